@@ -1,0 +1,128 @@
+// What two women may do on a beat. A contestant only makes a wish, and this decides her act.
+import ./canal { Bank }
+
+// A woman may ask about each topic once in a match, and a full answer takes this many beats.
+pub table Topic | answer_beats: Int {
+  weather       | 2
+  roof          | 3
+  mother        | 4
+}
+
+pub const fresh_jaw = 12
+const rest_recovery = 3
+const spent_jaw_strength = 4
+
+pub type Jaw = Int where 0 <= it <= fresh_jaw
+
+// One beat's worth of an answer. Lines count from 0.
+pub data Line { topic: Topic, index: Size }
+
+pub type Wish = pull | rest | ask(Topic)
+
+// A woman does just one of these on a beat.
+pub type Act = pull | rest | ask(Topic) | answer(Line)
+
+pub fn Act.is_talk(self) -> Bool { self is :ask(_) | :answer(_) }
+
+pub type Woman {
+  pub readonly jaw: Jaw = fresh_jaw,
+  pub readonly asked: List<Topic> = [],
+  pub readonly owes: Line? = none,  // the next line of the answer that she's giving
+}
+  // Nobody asks the same question twice.
+  claim every topic in @asked { @asked.count(each => each == topic) == 1 }
+
+pub fn Woman.new() -> Woman { Woman {} }
+
+// It's rude to interrupt, so a question has to wait until nobody is answering.
+pub fn Woman.may_ask(self, topic: Topic, rival: Woman) -> Bool {
+  not @asked.has(topic) and @owes is none and rival.owes is none
+}
+
+// The strength that she puts on her rope during this act.
+pub fn Woman.strength(self, act: Act) -> Int {
+  claim (result > 0) == (act is :pull)
+  claim if act is :ask(_) | :answer(_) | :rest { result == 0 }
+
+  if act is :pull { spent_jaw_strength + @jaw } else { 0 }
+}
+
+fn Woman.act_on(self, wish: Wish, rival: Woman) -> Act {
+  if @owes is some(line) { return :answer(line) }
+  match wish {
+    :pull => :pull
+    :ask(topic) if @may_ask(topic, rival) => :ask(topic)
+    :ask(_) | :rest => :rest
+  }
+}
+
+fn Woman.after(self, act: Act, rival_act: Act) -> Woman {
+  proved require if act is :ask(topic) { not @asked.has(topic) }
+
+  var woman = Woman { ..self, owes: none }
+  match act {
+    :pull => woman.jaw = max(@jaw - 1, 0)
+    :rest => woman.jaw = min(@jaw + rest_recovery, fresh_jaw)
+    :ask(topic) => woman.asked.push(topic)
+    :answer(line) => if line.index + 1 < line.topic.answer_beats {
+      woman.owes = Line { ..line, index: line.index + 1 }
+    }
+  }
+
+  if rival_act is :ask(topic) { woman.owes = Line { topic, index: 0 } }
+  woman
+}
+
+// One thing for each bank.
+pub data Pair<T> { north: T, south: T }
+
+pub fn Pair.on(self, bank: Bank) -> read T {
+  if bank is :north { @north } else { @south }
+}
+
+// What the women did on one beat, and how it left them.
+pub data Turn { acts: Pair<Act>, women: Pair<Woman> }
+
+// Says that one woman kept her manners through a beat, on which her rival did `rival_act`.
+pub spec fn is_polite(before: Woman, act: Act, rival_act: Act, after: Woman) -> Bool {
+  // She says the line that she owes, and otherwise isn't answering.
+  says_her_line = if before.owes is some(line) {
+    act == :answer(line)
+  } else {
+    act is not :answer(_)
+  }
+
+  // She owes the next line until the answer is complete, or the first if she has just been asked.
+  owes_the_rest = if act is :answer(line) and line.index + 1 < line.topic.answer_beats {
+    after.owes is some(next) and next.topic == line.topic and next.index == line.index + 1
+  } else if rival_act is :ask(topic) {
+    after.owes is some(next) and next.topic == topic and next.index == 0
+  } else {
+    after.owes is none
+  }
+
+  never_interrupts = not (act is :ask(_) and rival_act is :answer(_))
+  spends_her_question = if act is :ask(topic) {
+    not before.asked.has(topic) and after.asked == before.asked + [topic]
+  } else {
+    after.asked == before.asked
+  }
+
+  says_her_line and owes_the_rest and never_interrupts and spends_her_question
+}
+
+pub fn take_turn(women: Pair<Woman>, wishes: Pair<Wish>) -> Turn {
+  claim is_polite(women.north, result.acts.north, result.acts.south, result.women.north)
+  claim is_polite(women.south, result.acts.south, result.acts.north, result.women.south)
+
+  // Only an answer can keep a woman from pulling.
+  claim (result.acts.north is :pull) == (wishes.north is :pull and women.north.owes is none)
+  claim (result.acts.south is :pull) == (wishes.south is :pull and women.south.owes is none)
+
+  north = women.north.act_on(wishes.north, women.south)
+  south = women.south.act_on(wishes.south, women.north)
+  Turn {
+    acts: Pair { north, south },
+    women: Pair { north: women.north.after(north, south), south: women.south.after(south, north) },
+  }
+}
