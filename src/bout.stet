@@ -1,0 +1,109 @@
+// One match, which the code calls a bout because `match` is a keyword. It's played once, and the
+// score and the replay are both read from the record that this module keeps of it.
+import ./canal { Bank, Canal, Ferry, dock_distance, half_width }
+import ./contestants { Contestant, View }
+import ./manners { Act, Pair, Woman, is_polite, take_turn }
+
+// A match that's still going after this many beats is called off for the night.
+pub const dusk = 72
+
+pub data State { ferry: Ferry, women: Pair<Woman> }
+pub data Beat { before: State, acts: Pair<Act>, after: State }
+
+pub type Outcome = docked(Bank) | dead_center | in_field | nightfall
+
+pub type Bout {
+  pub readonly canal: Canal,
+  pub readonly rivals: Pair<Contestant>,
+  pub readonly beats: List<Beat>,
+}
+  // A record is one unbroken run of lawful beats, from the start to the dock or to dusk.
+  claim 1 <= @beats.size <= dusk and @beats[0].before == starting_state()
+  claim every beat in @beats { is_lawful(@canal, beat) }
+  claim every i in 1..@beats.size { @beats[i].before == @beats[i - 1].after }
+  claim every beat in @beats { beat.before.ferry.position.along < dock_distance }
+  claim @beats.size == dusk or @beats[@beats.size - 1].after.ferry.position.along >= dock_distance
+
+spec fn is_lawful(canal: Canal, beat: Beat) -> Bool {
+  before = beat.before.women
+  after = beat.after.women
+  north_strength = if beat.acts.north is :pull { before.north.strength(:pull) } else { 0 }
+  south_strength = if beat.acts.south is :pull { before.south.strength(:pull) } else { 0 }
+  beat.after.ferry == beat.before.ferry.towed(canal, north_strength, south_strength)
+    and is_polite(before.north, beat.acts.north, beat.acts.south, after.north)
+    and is_polite(before.south, beat.acts.south, beat.acts.north, after.south)
+}
+
+fn starting_state() -> State {
+  State { ferry: Ferry {}, women: Pair { north: Woman(), south: Woman() } }
+}
+
+pub fn play(canal: Canal, rivals: Pair<Contestant>) -> Bout {
+  claim result.canal == canal and result.rivals == rivals
+
+  var state = starting_state(), beats = List<Beat>()
+  while beats.size < dusk and state.ferry.position.along < dock_distance {
+    invariant beats.size <= dusk
+    invariant state == if beats.is_empty() { starting_state() } else { beats[beats.size - 1].after }
+    invariant beats.is_empty() or beats[0].before == starting_state()
+    invariant every beat in beats { is_lawful(canal, beat) }
+    invariant every i in 1..beats.size { beats[i].before == beats[i - 1].after }
+    invariant every beat in beats { beat.before.ferry.position.along < dock_distance }
+
+    beat = play_beat(canal, rivals, state, beats.size)
+    state = beat.after
+    beats.push(beat)
+  }
+
+  Bout { canal, rivals, beats }
+}
+
+fn play_beat(canal: Canal, rivals: Pair<Contestant>, before: State, number: Size) -> Beat {
+  claim result.before == before and is_lawful(canal, result)
+
+  turn = take_turn(before.women, Pair {
+    north: rivals.north.wish(before.view_from(:north, canal, number)),
+    south: rivals.south.wish(before.view_from(:south, canal, number)),
+  })
+
+  ferry = before.ferry.towed(
+    canal,
+    before.women.north.strength(turn.acts.north),
+    before.women.south.strength(turn.acts.south),
+  )
+
+  Beat { before, acts: turn.acts, after: State { ferry, women: turn.women } }
+}
+
+fn State.view_from(self, bank: Bank, canal: Canal, beat: Size) -> View {
+  View {
+    beat,
+    me: @women.on(bank),
+    rival: @women.on(bank.opposite()),
+    to_dock: dock_distance - @ferry.position.along,
+    lead: bank.sign * @ferry.position.across,
+    cross_current: bank.sign * canal.current_at(@ferry.position).across,
+  }
+}
+
+pub fn Bout.final_state(self) -> read State { @beats[@beats.size - 1].after }
+
+pub fn Bout.outcome(self) -> Outcome {
+  spec end = @beats[@beats.size - 1].after.ferry.position
+  claim (result == :docked(:north))
+    == (end.along >= dock_distance and -half_width <= end.across < 0)
+  claim (result == :docked(:south)) == (end.along >= dock_distance and 0 < end.across <= half_width)
+
+  position = @final_state().ferry.position
+  if position.along < dock_distance { return :nightfall }
+  if position.is_in_field() { return :in_field }
+  if position.side() is some(bank) { :docked(bank) } else { :dead_center }
+}
+
+// How often the lead has changed in these beats. A woman leads when a beat ends with the ferry on
+// her side. Taking the first lead isn't a change, and nor is touching the center line.
+pub fn lead_changes(beats: [Beat]) -> Int {
+  var leaders = beats.filter_map(beat => beat.after.ferry.position.side())
+  leaders.dedup()
+  max(leaders.size - 1, 0)
+}

@@ -1,0 +1,81 @@
+import ./canal { Vector }
+import ./manners { Topic }
+
+const calm = Canal { cross_currents: [0; 8] }
+
+fn play_calm(north: Contestant, south: Contestant) -> Bout { play(calm, Pair { north, south }) }
+
+// The questions that north asked, each with the beat that she asked it on.
+fn questions(bout: Bout) -> List<(Int, Topic)> {
+  var asked = List<(Int, Topic)>()
+  for number, beat in bout.beats {
+    if beat.acts.north is :ask(topic) { asked.push((number, topic)) }
+  }
+
+  asked
+}
+
+fn beats_ending_at(acrosses: [Int]) -> List<Beat> {
+  acrosses.map(across => Beat {
+    before: starting_state(),
+    acts: Pair { north: :rest, south: :rest },
+    after: State { ..starting_state(), ferry: Ferry { position: Vector { across } } },
+  })
+}
+
+test "a change of lead is a crossing from one side to the other" {
+  expect lead_changes(beats_ending_at([])) == 0
+  expect lead_changes(beats_ending_at([0, 0, 5, 9])) == 0
+  expect lead_changes(beats_ending_at([5, 0, 5])) == 0
+  expect lead_changes(beats_ending_at([5, 0, -5])) == 1
+  expect lead_changes(beats_ending_at([-1, 1, 700, -700, -3, 2])) == 3
+}
+
+test "a woman who meets her double on calm water docks dead center" {
+  woman = each(Contestant.all)
+  expect play_calm(woman, woman).outcome() == :dead_center
+}
+
+test "Comfort asks after your mother just before the dock, and it works" {
+  bout = play_calm(:comfort, :akosua)
+  [(number, topic)] = questions(bout) else panic("she asks one question")
+  expect topic == :mother and bout.beats.size - number <= 7
+  expect bout.outcome() == :docked(:north)
+}
+
+test "Bisi asks as soon as she may, and Fatou by the clock" {
+  expect questions(play_calm(:bisi, :akosua)) == [(0, :weather), (3, :roof), (7, :mother)]
+  expect questions(play_calm(:fatou, :fatou)) == [(11, :weather), (23, :roof), (35, :mother)]
+}
+
+test "Ngozi asks only what she has been asked" {
+  expect questions(play_calm(:ngozi, :akosua)) == []
+  expect questions(play_calm(:ngozi, :fatou))[..2] == [(14, :weather), (27, :roof)]
+}
+
+test "Zainab asks only when she's behind, Philomena late, and Yaa with the current" (seed: Int) {
+  canal = Canal.from_seed(seed)
+  asker = each(Contestant.zainab, :philomena, :yaa)
+  for beat in play(canal, Pair { north: :fatou, south: asker }).beats {
+    if beat.acts.south is not :ask(_) { continue }
+    position = beat.before.ferry.position
+    expect match asker {
+      :zainab => position.side() == :north
+      :philomena => position.along >= dock_distance * 3 / 4
+      else => canal.current_at(position).across > 0
+    }
+  }
+}
+
+test "swapping banks on a reflected canal reflects the whole match" (
+  canal: Canal,
+  first: Contestant,
+  second: Contestant,
+) {
+  var reflected = canal
+  for edit current in reflected.cross_currents { current = -current }
+  there = play(canal, Pair { north: first, south: second })
+  back = play(reflected, Pair { north: second, south: first })
+  expect there.beats.map(beat => beat.after.ferry.mirrored())
+    == back.beats.map(beat => beat.after.ferry)
+}
