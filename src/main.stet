@@ -1,5 +1,8 @@
 import cli
+import io
 import ./canal { Canal }
+import ./report { report }
+import ./tournament { Tournament }
 
 // Holds a ferry-towing tournament.
 data Options {
@@ -10,6 +13,7 @@ Options is cli.Cli { seed as "--seed N" }
 
 fn main() -> u8 {
   options = cli.read<Options>("ferry") catch e { return cli.report(e) }
-  Console.print("Cross currents: {Canal.from_seed(options.seed).cross_currents}")
+  tournament = Tournament.play(Canal.from_seed(options.seed))
+  io.write_stdout(report(tournament)) catch e { return io.report(1, "ferry: {e}") }
   0
 }

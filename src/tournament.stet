@@ -1,0 +1,84 @@
+// Every match on one canal, and what they add up to.
+import ./bout { Bout, Outcome, lead_changes }
+import ./canal { Bank, Canal }
+import ./contestants { Contestant }
+import ./manners { Pair }
+
+pub type Tournament { pub readonly bouts: List<Bout> }
+
+pub fn Tournament.play(canal: Canal) -> Tournament {
+  claim result.bouts.map(played => played.rivals) == fixtures()
+  claim every played in result.bouts { played.canal == canal }
+
+  Tournament { bouts: fixtures().map(rivals => bout.play(canal, rivals)) }
+}
+
+fn fixtures() -> List<Pair<Contestant>> {
+  var pairs = List<Pair<Contestant>>()
+  for north in Contestant.all {
+    for south in Contestant.all {
+      if north != south { pairs.push(Pair { north, south }) }
+    }
+  }
+
+  pairs
+}
+
+// The match with the most changes of lead. If several have as many, it's the one played first.
+pub fn Tournament.featured(self) -> read Bout {
+  claim @bouts.has(result)
+  claim every other in @bouts { lead_changes(other.beats) <= lead_changes(result.beats) }
+
+  index =
+    @bouts.find_min_by(played => -lead_changes(played.beats)) else panic("a tournament has matches")
+  @bouts[index]
+}
+
+pub table Verdict | points: Int {
+  won             | 2
+  drawn           | 1
+  lost            | 0
+}
+
+fn verdict(outcome: Outcome, bank: Bank) -> Verdict {
+  claim (result is :won) == (outcome == :docked(bank))
+  claim (result is :lost) == (outcome == :docked(bank.opposite()))
+
+  match outcome {
+    :docked(side) => if side == bank { :won } else { :lost }
+    :dead_center | :in_field | :nightfall => :drawn
+  }
+}
+
+// However a match ends, it neither makes points nor loses them.
+claim every outcome: Outcome {
+  verdict(outcome, :north).points + verdict(outcome, :south).points == 2
+}
+
+// Women with equal points share a place.
+pub data Standing { place: Int, contestant: Contestant, verdicts: List<Verdict> }
+
+pub fn Standing.points(self) -> Int { @verdicts.sum(verdict => verdict.points) }
+
+pub fn Standing.count(self, wanted: Verdict) -> Int {
+  @verdicts.count(verdict => verdict == wanted)
+}
+
+fn Tournament.verdicts(self, contestant: Contestant) -> List<Verdict> {
+  @bouts.filter_map(played => {
+    bank = try Bank.all.first_where(bank => played.rivals.on(bank) == contestant)
+    verdict(played.outcome(), bank)
+  })
+}
+
+// The table, with the most points first.
+pub fn Tournament.standings(self) -> List<Standing> {
+  var rows = Contestant.all.map(contestant => {
+    Standing { place: 0, contestant, verdicts: @verdicts(contestant) }
+  })
+
+  rows.sort_by(row => -row.points())
+  rows.map(row => {
+    Standing { ..row, place: 1 + rows.count(other => other.points() > row.points()) }
+  })
+}

@@ -1,0 +1,53 @@
+test "every pair plays once from each bank, and nobody plays herself" {
+  north = each(Contestant.all)
+  south = each(Contestant.all)
+  expect fixtures().count(rivals => rivals == Pair { north, south })
+    == if north == south { 0 } else { 1 }
+}
+
+// This works from where the ferry stopped, and uses none of the code that scores a match.
+fn model_points(tournament: Tournament, contestant: Contestant) -> Int {
+  var points = 0
+  for played in tournament.bouts {
+    end = played.beats[played.beats.size - 1].after.ferry.position
+    is_draw = end.along < 12_000 or end.across == 0 or end.across.abs() > 600
+    north_points = if is_draw { 1 } else if end.across < 0 { 2 } else { 0 }
+    if played.rivals.north == contestant { points += north_points }
+    if played.rivals.south == contestant { points += 2 - north_points }
+  }
+
+  points
+}
+
+fn model_lead_changes(played: Bout) -> Int {
+  var changes = 0, last_across = 0
+  for beat in played.beats {
+    across = beat.after.ferry.position.across
+    if across * last_across < 0 { changes += 1 }
+    if across != 0 { last_across = across }
+  }
+
+  changes
+}
+
+test "the standings add up the matches, in order of points" (canal: Canal) {
+  tournament = Tournament.play(canal)
+  rows = tournament.standings()
+  expect Set.of(rows.map(row => row.contestant)).size == 8 and rows.size == 8
+  for i, row in rows {
+    expect row.verdicts.size == 14
+    expect row.points() == model_points(tournament, row.contestant)
+    expect i == 0 or row.points() <= rows[i - 1].points()
+
+    is_tied = i > 0 and row.points() == rows[i - 1].points()
+    expect row.place == if is_tied { rows[i - 1].place } else { i + 1 }
+  }
+}
+
+test "the featured match is the first with the most changes of lead" (canal: Canal) {
+  tournament = Tournament.play(canal)
+  changes = tournament.bouts.map(model_lead_changes)
+  most = changes.max() else panic("there are matches")
+  first = changes.find(most) else panic("one has the most")
+  expect tournament.featured() == tournament.bouts[first]
+}
