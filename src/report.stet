@@ -1,6 +1,7 @@
 // What the command prints.
 import unicode
-import ./bout { lead_changes }
+import ./bout { Bout, lead_changes }
+import ./storyboard { Caption }
 import ./tournament { Standing, Tournament }
 
 pub fn report(tournament: Tournament) -> Text {
@@ -10,6 +11,24 @@ pub fn report(tournament: Tournament) -> Text {
   south = featured.rivals.south.title
   standings_table(tournament.standings())
     + "\n{north} (north bank) against {south} (south bank), with {changes} of lead\n"
+    + commentary(featured)
+}
+
+// Each sentence of the captions as it comes up, after the number of beats played by then.
+fn commentary(bout: Bout) -> Text {
+  var text = "", shown = Caption { talk: "", ferry: "" }
+  for frame in storyboard.frames(bout) {
+    var news = List<Text>()
+    if frame.caption.talk != shown.talk { news.push(frame.caption.talk) }
+    if frame.caption.ferry != shown.ferry { news.push(frame.caption.ferry) }
+    if not news.is_empty() {
+      text.add("{"{frame.played}".pad_start(4)}  {news.join(" ")}\n")
+    }
+
+    shown = frame.caption
+  }
+
+  text
 }
 
 fn standings_table(standings: [Standing]) -> Text {

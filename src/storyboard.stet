@@ -1,0 +1,146 @@
+// A recorded match as a run of captioned frames, each one beat long. There's a still opening, then
+// the beats as they were played, and then a still ending in which any answer is finished.
+import ./bout { Beat, Bout, State, lead_changes }
+import ./canal { Bank, Vector }
+import ./manners { Act, Pair, Topic, take_turn }
+import ./small_talk
+
+pub const opening_frames = 2
+const closing_frames = 4
+
+// A caption has a sentence on the conversation and one on the ferry. Each stays up while it's true.
+pub data Caption { talk: Text, ferry: Text }
+
+// `played` counts the match's beats that were over when this frame began.
+pub data Frame { beat: Beat, played: Size, lead_changes: Int, caption: Caption }
+
+pub fn frames(bout: Bout) -> List<Frame> {
+  beats = with_opening_and_ending(bout)
+  talk = talk_captions(bout, beats)
+  var frames = List<Frame>(), ferry = "The ferry is ready."
+  for at, beat in beats {
+    played = (at - opening_frames).clamp(0, bout.beats.size)
+    changes = lead_changes(bout.beats[..played])
+    if played == bout.beats.size {
+      ferry = verdict(bout)
+    } else if played > 0 and ferry_news(bout, bout.beats[played - 1], changes) is some(news) {
+      ferry = news
+    }
+
+    caption = Caption { talk: talk[at], ferry }
+    frames.push(Frame { beat, played, lead_changes: changes, caption })
+  }
+
+  frames
+}
+
+fn with_opening_and_ending(bout: Bout) -> List<Beat> {
+  claim result.size >= opening_frames + bout.beats.size
+  claim result[opening_frames..opening_frames + bout.beats.size] == bout.beats
+
+  List.filled(opening_frames, pause(bout.beats[0].before)) + bout.beats + ending(bout.final_state())
+}
+
+fn pause(state: State) -> Beat {
+  Beat { before: state, acts: Pair { north: :rest, south: :rest }, after: state }
+}
+
+// The end of a match is no excuse for half an answer.
+fn ending(final_state: State) -> List<Beat> {
+  var beats = List<Beat>(), before = final_state
+  while before.women.north.owes is not none or before.women.south.owes is not none {
+    turn = take_turn(before.women, Pair { north: :rest, south: :rest })
+    after = State { ..before, women: turn.women }
+    beats.push(Beat { before, acts: turn.acts, after })
+    before = after
+  }
+
+  beats + List.filled(closing_frames, pause(before))
+}
+
+const lulls: List<Text> = [
+  "Nothing is said.",
+  "The conversation lapses.",
+  "There is a companionable silence.",
+  "Both ladies have their mouths full.",
+]
+
+fn talk_captions(bout: Bout, beats: [Beat]) -> List<Text> {
+  var captions = List<Text>(), caption = "The ladies take their ropes."
+  var silent_beats = 0, lull_count = 0
+  for at, beat in beats {
+    is_silent = not beat.acts.north.is_talk() and not beat.acts.south.is_talk()
+    silent_beats = if is_silent { silent_beats + 1 } else { 0 }
+    if talk_news(bout, beat.acts) is some(news) {
+      caption = news
+    } else if at == beats.size - closing_frames + 1 {
+      caption = "The ladies are thanked."
+    } else if silent_beats == 3 and at < opening_frames + bout.beats.size {
+      caption = lulls[lull_count % lulls.size]
+      lull_count += 1
+    }
+
+    captions.push(caption)
+  }
+
+  captions
+}
+
+// The gist of an answer waits for its second line, which leaves time to read about the question.
+fn talk_news(bout: Bout, acts: Pair<Act>) -> Text? {
+  north = bout.rivals.north
+  south = bout.rivals.south
+  match (acts.north, acts.south) {
+    (:ask(_), :ask(_)) => "Both ladies ask at once."
+    (:ask(topic), _) => inquiry(north.title, topic, south.title)
+    (_, :ask(topic)) => inquiry(south.title, topic, north.title)
+    (:answer(line), :answer(_)) if line.index > 0 => "Both answer in full. Neither is listening."
+    (:answer(line), _) if line.index > 0 => small_talk.reply(north, line.topic).gist
+    (_, :answer(line)) if line.index > 0 => small_talk.reply(south, line.topic).gist
+    else => none
+  }
+}
+
+fn inquiry(asker: Str, topic: Topic, rival: Str) -> Text {
+  match topic {
+    :weather => "{asker} consults {rival} about the weather."
+    :roof => "{asker} inquires about {rival}'s roof."
+    :mother => "{asker} asks after {rival}'s mother."
+  }
+}
+
+// What the ferry did on a beat that has just ended, if it's worth a remark.
+fn ferry_news(bout: Bout, beat: Beat, lead_changes: Int) -> Text? {
+  from = beat.before.ferry.position
+  to = beat.after.ferry.position
+  if to.is_in_field() and not from.is_in_field() { return "The ferry has entered a field." }
+  if from.is_in_field() and not to.is_in_field() { return "The ferry has rejoined the canal." }
+  if to.side() == from.side() { return none }
+
+  bank = to.side() else return "The ferry is undecided."
+  leader = bout.rivals.on(bank).title
+  if lead_changes == 0 { return "The ferry inclines toward {leader}." }
+  match lead_changes % 4 {
+    1 => "The ferry now favors {leader}."
+    2 => "The ferry has gone back to {leader}."
+    3 => "On reflection, the ferry prefers {leader}."
+    else => "{leader} has the ferry for the time being."
+  }
+}
+
+fn verdict(bout: Bout) -> Text {
+  match bout.outcome() {
+    :docked(bank) => {
+      margin = distance(bout.final_state().ferry.position.across.abs())
+      "The ferry has docked on {bout.rivals.on(bank).title}'s side, by {margin}."
+    }
+    :dead_center => "The ferry has docked in the middle. It is a draw."
+    :in_field => "The ferry has arrived in a field. It is a draw."
+    :nightfall => "It is too dark to continue. It is a draw."
+  }
+}
+
+fn distance(centimeters: Int) -> Text {
+  if centimeters < 100 { return "{centimeters} cm" }
+  "{centimeters / 100}.{(centimeters % 100).zero_pad(2)} m"
+}
