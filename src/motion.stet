@@ -12,3 +12,48 @@ pub fn tenths(x: F64) -> F64 { (x * 10.0).round() / 10.0 + 0.0 }
 pub fn unroll(width: Int, seconds: F64) -> Html {
   markup.any_html("<animate attributeName='width' from='0' to='{width}' dur='{tenths(seconds)}s'/>")
 }
+
+pub data Point { x: F64, y: F64 }
+
+pub fn Point.text(self) -> Text { "{tenths(@x)} {tenths(@y)}" }
+
+const seconds_per_frame = 1.7
+
+// A smooth track has this many samples in each frame, and one more to end on.
+pub const samples_per_frame = 4
+
+fn loop_of(frames: Int) -> Text {
+  "dur='{tenths(F64(frames) * seconds_per_frame)}s' repeatCount='indefinite'"
+}
+
+fn smooth(samples: [Text]) -> Text {
+  require samples.size % samples_per_frame == 1
+
+  "values='{samples.join(";")}' {loop_of(samples.size / samples_per_frame)}"
+}
+
+// Each of these starts out in its first position, for viewers that don't animate.
+fn transformed(kind: Literal, first: Str, timing: Str, content: Html) -> Html {
+  animation =
+    markup.any_html("<animateTransform attributeName='transform' type='{kind}' {timing}/>")
+  "<g transform='{kind}({first})'>{animation}{content}</g>"
+}
+
+pub fn moving(samples: [Point], content: Html) -> Html {
+  values = samples.map(point => point.text())
+  transformed("translate", values[0], smooth(values), content)
+}
+
+pub fn turning(sampled_degrees: [F64], content: Html) -> Html {
+  values = sampled_degrees.map(degrees => "{tenths(degrees)}")
+  transformed("rotate", values[0], smooth(values), content)
+}
+
+// Slides the pattern that it's in along its own x axis, by one tile in each period.
+pub fn flowing(tile_width: Int, pixels_per_frame: F64) -> Html {
+  period = tenths(F64(tile_width) / pixels_per_frame * seconds_per_frame)
+  markup.any_html("""
+    <animateTransform attributeName='patternTransform' type='translate' from='0 0'
+      to='{tile_width} 0' additive='sum' dur='{period}s' repeatCount='indefinite'/>
+    """)
+}

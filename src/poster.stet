@@ -3,6 +3,7 @@ import markup
 import ./cloth { cream, ink, saffron }
 import ./contestants { Contestant }
 import ./leaderboard
+import ./replay
 import ./tournament { Tournament }
 
 pub fn svg(tournament: Tournament, seed: Int) -> Text {
@@ -16,6 +17,7 @@ pub fn svg(tournament: Tournament, seed: Int) -> Text {
     <rect x='370' y='22' width='860' height='84' rx='42' stroke='{cream}' stroke-width='5'/>
     <text x='800' y='71' font-size='48' text-anchor='middle' fill='{saffron}'>Manners of Ferry Towing</text>
     <text x='800' y='95' font-size='15' text-anchor='middle' fill='{cream}'>on Canal No. {seed}</text>
+    <g id='replay' transform='translate(28 128)'>{replay.draw(tournament.featured())}</g>
     <g id='standings' transform='translate(1196 128)'>{leaderboard.draw(tournament.standings())}</g>
     </svg>
 

@@ -1,0 +1,26 @@
+// The replay of one match, drawn from its record. The view follows the ferry up the canal.
+import markup
+import ./bout { Bout }
+import ./cloth { ink }
+import ./course
+import ./motion { Point }
+import ./scenery
+import ./storyboard
+
+// A panel of 1148 by 764.
+pub fn draw(bout: Bout) -> Html {
+  frames = storyboard.frames(bout)
+  positions = course.positions(frames)
+  passing = positions.map(point => Point { x: -point.x, y: 0.0 })
+  drifting = positions.map(point => Point { x: 0.0, y: point.y })
+  hull = motion.turning(course.headings(positions), scenery.ferry())
+  """
+    <clipPath id='view'><rect width='1148' height='610' rx='14'/></clipPath>
+    <g clip-path='url(#view)'><g transform='translate(470 310)'>
+    <g id='landscape'>{motion.moving(passing, scenery.landscape(bout.canal, bout.rivals))}</g>
+    <g id='ferry'>{motion.moving(drifting, hull)}</g>
+    {motion.moving(drifting, scenery.towing_post())}
+    </g></g>
+    <rect width='1148' height='610' rx='14' fill='none' stroke='{ink}' stroke-width='5'/>
+    """
+}
