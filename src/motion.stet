@@ -57,3 +57,32 @@ pub fn flowing(tile_width: Int, pixels_per_frame: F64) -> Html {
       to='{tile_width} 0' additive='sum' dur='{period}s' repeatCount='indefinite'/>
     """)
 }
+
+fn stepped(frames: [Text]) -> Text {
+  "values='{frames.join(";")}' calcMode='discrete' {loop_of(frames.size)}"
+}
+
+// Turns the content at once, at the start of each frame.
+pub fn tilting(degrees_by_frame: [F64], content: Html) -> Html {
+  values = degrees_by_frame.map(degrees => "{tenths(degrees)}")
+  transformed("rotate", values[0], stepped(values), content)
+}
+
+// Shows the content during the frames that are marked.
+pub fn showing(is_shown: [Bool], content: Html) -> Html {
+  if not is_shown.has(true) { return "" }
+
+  values: List<Text> = is_shown.map(shown => if shown { "inline" } else { "none" })
+  animation = markup.any_html("<animate attributeName='display' {stepped(values)}/>")
+  at_first: Literal = if is_shown[0] { "inline" } else { "none" }
+  "<g display='{at_first}'>{animation}{content}</g>"
+}
+
+pub data Curve { from: Point, toward: Point, to: Point }
+
+// A path that changes shape, and takes its stroke from the group that it's in.
+pub fn bending(samples: [Curve]) -> Html {
+  values = samples.map(curve => "M{curve.from.text()}Q{curve.toward.text()} {curve.to.text()}")
+  animation = markup.any_html("<animate attributeName='d' {smooth(values)}/>")
+  "<path d='{values[0]}'>{animation}</path>"
+}

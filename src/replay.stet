@@ -1,11 +1,13 @@
 // The replay of one match, drawn from its record. The view follows the ferry up the canal.
 import markup
 import ./bout { Bout }
+import ./canal { Bank }
 import ./cloth { ink }
 import ./course
 import ./motion { Point }
 import ./scenery
 import ./storyboard
+import ./towers
 
 // A panel of 1148 by 764.
 pub fn draw(bout: Bout) -> Html {
@@ -19,6 +21,7 @@ pub fn draw(bout: Bout) -> Html {
     <g clip-path='url(#view)'><g transform='translate(470 310)'>
     <g id='landscape'>{motion.moving(passing, scenery.landscape(bout.canal, bout.rivals))}</g>
     <g id='ferry'>{motion.moving(drifting, hull)}</g>
+    {Bank.all.map(bank => towers.draw(bout, bank, frames, drifting))}
     {motion.moving(drifting, scenery.towing_post())}
     </g></g>
     <rect width='1148' height='610' rx='14' fill='none' stroke='{ink}' stroke-width='5'/>

@@ -1,0 +1,97 @@
+// A woman in the replay, with her rope and her words. The ferry's towing post is at x = 0.
+import markup
+import ./bout { Bout }
+import ./canal { Bank }
+import ./cloth { cream, ink }
+import ./figures { Grip, Pose }
+import ./manners { Act }
+import ./motion { Curve, Point }
+import ./small_talk
+import ./storyboard { Frame }
+
+// Both stand upright in the picture, so the southern one's feet are farther from the water.
+fn feet(bank: Bank) -> Point {
+  Point { x: 275.0, y: if bank is :north { -142.0 } else { 284.0 } }
+}
+
+fn pose_for(act: Act, has_won: Bool) -> Pose {
+  claim (result.grip is :taut) == (act is :pull)
+  claim if act is :ask(_) | :answer(_) { result.grip is :dropped }
+
+  match act {
+    :pull => :pulling
+    :rest => if has_won { :flexing } else { :resting }
+    :ask(_) => :asking
+    :answer(_) => :answering
+  }
+}
+
+// `post` has the towing post's position at each sample.
+pub fn draw(bout: Bout, bank: Bank, frames: [Frame], post: [Point]) -> Html {
+  woman = bout.rivals.on(bank)
+  poses = frames.map(frame => {
+    has_won = frame.played == bout.beats.size and bout.outcome() == :docked(bank)
+    pose_for(frame.beat.acts.on(bank), has_won)
+  })
+
+  is_walking = frames.map(frame => frame.beat.before.ferry != frame.beat.after.ferry)
+  ropes = Grip.all.map(grip => {
+    motion.showing(poses.map(pose => pose.grip == grip), rope(grip, bank, post))
+  })
+
+  var bubbles = List<Html>()
+  for at, frame in frames {
+    words = small_talk.words(woman, frame.beat.acts.on(bank)) else continue
+    bubbles.push(motion.showing(List.filled_by(frames.size, each => each == at), bubble(words)))
+  }
+
+  """
+    <g id='{bank}'><g transform='translate({feet(bank).text()})'>
+    {figures.animated(woman, poses, is_walking)}{bubbles}</g>{ropes}</g>
+    """
+}
+
+fn rope(grip: Grip, bank: Bank, post: [Point]) -> Html {
+  (end, sag) = match grip {
+    :taut => (Pose.pulling.bit(), 0.0)
+    :slack => (Pose.resting.bit(), 70.0)
+    :dropped => (Point { x: -70.0, y: -4.0 }, 60.0)
+  }
+
+  to = Point { x: feet(bank).x + end.x, y: feet(bank).y + end.y }
+  line = motion.bending(post.map(from => {
+    Curve { from, toward: Point { x: (from.x + to.x) / 2.0, y: (from.y + to.y) / 2.0 + sag }, to }
+  }))
+
+  """
+    <g class='{grip}' fill='none' stroke='{ink}' stroke-width='8'>{line}
+    <g stroke='{cream}' stroke-width='4' stroke-dasharray='6 6'>{line}</g></g>
+    """
+}
+
+fn bubble(words: Str) -> Html {
+  (first, second) = split_in_two(words)
+  lines: Html = if second is some(rest) {
+    "<tspan x='232' y='-104'>{first} </tspan><tspan x='232' y='-76'>{rest}</tspan>"
+  } else {
+    "<tspan x='232' y='-90'>{first}</tspan>"
+  }
+
+  """
+    <path d='M104-140H360q22 0 22 22V-80q0 22-22 22H104q-22 0-22-22V-100L36-108L82-120q2-20 22-20Z'
+      fill='#fff' stroke='{ink}' stroke-width='4'/>
+    <text class='speech' font-size='25' text-anchor='middle'>{lines}</text>
+    """
+}
+
+// Breaks a long line at the space that's nearest its middle.
+fn split_in_two(words: Str) -> (Str, Str?) {
+  if words.size <= 18 { return (words, none) }
+
+  spaces = List.filled_by(words.size, at => at).filter(at => words[at] == ' ')
+  middle = spaces.min_by(at => (2 * at - words.size).abs()) else return (words, none)
+  (words[..middle], words[middle + 1..])
+}
+
+expect split_in_two("She is well.") == ("She is well.", none)
+expect split_in_two("She asks after your mother.") == ("She asks after", "your mother.")
