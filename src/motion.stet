@@ -86,3 +86,10 @@ pub fn bending(samples: [Curve]) -> Html {
   animation = markup.any_html("<animate attributeName='d' {smooth(values)}/>")
   "<path d='{values[0]}'>{animation}</path>"
 }
+
+// Shows one drawing at a time: in each frame, the drawing of that frame's value.
+pub fn switching<T: Equal + Copy>(by_frame: [T], draw: fn(T) -> Html) -> Html {
+  var distinct = List<T>()
+  for value in by_frame { distinct.push_unique(value) }
+  Html.join(distinct.map(value => showing(by_frame.map(each => each == value), draw(value))))
+}

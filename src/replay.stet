@@ -6,6 +6,7 @@ import ./cloth { ink }
 import ./course
 import ./motion { Point }
 import ./scenery
+import ./signage
 import ./storyboard
 import ./towers
 
@@ -25,5 +26,8 @@ pub fn draw(bout: Bout) -> Html {
     {motion.moving(drifting, scenery.towing_post())}
     </g></g>
     <rect width='1148' height='610' rx='14' fill='none' stroke='{ink}' stroke-width='5'/>
+    <g id='north-card' transform='translate(14 14)'>{signage.card(bout, :north, frames)}</g>
+    <g id='south-card' transform='translate(14 520)'>{signage.card(bout, :south, frames)}</g>
+    <g transform='translate(0 622)'>{signage.captions(bout, frames)}</g>
     """
 }

@@ -1,0 +1,64 @@
+// What's written around the replay: the captions, the counts, and a card for each woman.
+import markup
+import ./bout { Bout }
+import ./canal { Bank }
+import ./cloth { cream, ink, red, saffron, turquoise }
+import ./manners { Topic, fresh_jaw }
+import ./motion
+import ./storyboard { Frame }
+
+// A panel of 1148 by 142.
+pub fn captions(bout: Bout, frames: [Frame]) -> Html {
+  talk = motion.switching(frames.map(frame => frame.caption.talk), sentence => {
+    "<text class='talk' x='574' y='78'>{sentence}</text>"
+  })
+
+  ferry = motion.switching(frames.map(frame => frame.caption.ferry), sentence => {
+    "<text class='news' x='574' y='121'>{sentence}</text>"
+  })
+
+  beats = motion.switching(frames.map(frame => frame.played), played => {
+    "<text class='beats' x='24' y='30'>Beats: {played} of {bout.beats.size}</text>"
+  })
+
+  changes = motion.switching(frames.map(frame => frame.lead_changes), count => {
+    "<text class='changes' x='1124' y='30' text-anchor='end'>Changes of lead: {count}</text>"
+  })
+
+  """
+    <rect width='1148' height='142' rx='14' stroke='{cream}' stroke-width='5'/>
+    <g font-size='19' fill='{saffron}'>{beats}{changes}
+    <text x='574' y='30' text-anchor='middle' fill='{turquoise}'>The match with the most changes of lead</text></g>
+    <g font-size='36' font-weight='normal' text-anchor='middle' fill='{cream}'>{talk}{ferry}</g>
+    """
+}
+
+// A card of 232 by 76, with a tooth for each pull that's left in her jaw, and her unasked
+// questions.
+pub fn card(bout: Bout, bank: Bank, frames: [Frame]) -> Html {
+  woman = bout.rivals.on(bank)
+  jaw = motion.switching(frames.map(frame => frame.beat.before.women.on(bank).jaw), teeth)
+  questions = motion.switching(
+    frames.map(frame => Topic.all.size - frame.beat.after.women.on(bank).asked.size),
+    question_marks,
+  )
+
+  """
+    <rect width='232' height='76' rx='10' fill='{cream}' stroke='{ink}' stroke-width='4'/>
+    <circle cx='26' cy='25' r='18' fill='{cloth.dyes(woman).ground}' stroke='{ink}' stroke-width='2'/>
+    <use href='#motif-{woman}' transform='translate(26 25) scale(.8)'/>
+    <text class='name' x='51' y='32' font-size='20'>{woman.title}</text>{questions}
+    <text x='11' y='64' font-size='15'>Jaw</text>
+    <rect x='50' y='48' width='{fresh_jaw * 14 + 4}' height='20' rx='5' fill='{red}'/>{jaw}
+    """
+}
+
+fn teeth(count: Int) -> Html {
+  Html.join(List.filled_by(count, at => {
+    "<rect x='{53 + at * 14}' y='51' width='12' height='14' rx='3' fill='#fff'/>"
+  }))
+}
+
+fn question_marks(count: Int) -> Html {
+  "<text x='222' y='34' font-size='27' text-anchor='end' fill='{red}'>{"?".repeat(count)}</text>"
+}
