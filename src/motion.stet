@@ -93,3 +93,15 @@ pub fn switching<T: Equal + Copy>(by_frame: [T], draw: fn(T) -> Html) -> Html {
   for value in by_frame { distinct.push_unique(value) }
   Html.join(distinct.map(value => showing(by_frame.map(each => each == value), draw(value))))
 }
+
+// Has the content appear at half its size at one sample, and reach its full size at a later one.
+// It stays until the loop begins again. `samples` is the size of a smooth track.
+pub fn spreading(appears: Int, full: Int, samples: Int, content: Html) -> Html {
+  require 0 < appears < full < samples
+
+  start = (F64(appears) / F64(samples - 1)).to_fixed(5)
+  end = (F64(full) / F64(samples - 1)).to_fixed(5)
+  length = loop_of(samples / samples_per_frame)
+  timing = "values='0;0;.5;1;1' keyTimes='0;{start};{start};{end};1' {length}"
+  transformed("scale", "0", timing, content)
+}

@@ -9,6 +9,7 @@ import ./scenery
 import ./signage
 import ./storyboard
 import ./towers
+import ./wake
 
 // A panel of 1148 by 764.
 pub fn draw(bout: Bout) -> Html {
@@ -16,11 +17,16 @@ pub fn draw(bout: Bout) -> Html {
   positions = course.positions(frames)
   passing = positions.map(point => Point { x: -point.x, y: 0.0 })
   drifting = positions.map(point => Point { x: 0.0, y: point.y })
-  hull = motion.turning(course.headings(positions), scenery.ferry())
+  headings = course.headings(positions)
+  hull = motion.turning(headings, scenery.ferry())
+  ground: Html = """
+    {scenery.landscape(bout.canal)}{wake.draw(bout.rivals, positions, headings)}
+    {scenery.markings(bout.rivals)}
+    """
   """
     <clipPath id='view'><rect width='1148' height='610' rx='14'/></clipPath>
     <g clip-path='url(#view)'><g transform='translate(470 310)'>
-    <g id='landscape'>{motion.moving(passing, scenery.landscape(bout.canal, bout.rivals))}</g>
+    <g id='landscape'>{motion.moving(passing, ground)}</g>
     <g id='ferry'>{motion.moving(drifting, hull)}</g>
     {Bank.all.map(bank => towers.draw(bout, bank, frames, drifting))}
     {motion.moving(drifting, scenery.towing_post())}

@@ -10,7 +10,7 @@ import ./motion { tenths }
 // How far the landscape goes on past each end of the course, which is farther than can be seen.
 const margin = 1200.0
 
-pub fn landscape(canal: Canal, rivals: Pair<Contestant>) -> Html {
+pub fn landscape(canal: Canal) -> Html {
   length = pixels(dock_distance)
   edge = pixels(half_width)
   """
@@ -25,9 +25,17 @@ pub fn landscape(canal: Canal, rivals: Pair<Contestant>) -> Html {
     <rect x='{-margin}' y='{-edge - 16.0}' width='{margin + length}' height='{2.0 * edge + 32.0}'
       fill='url(#bank)' stroke='{ink}' stroke-width='3'/>
     {List.filled_by(reach_count, index => reach(canal, index))}
-    <path d='M{-margin} 0H{length}' stroke='{cream}' stroke-width='4' stroke-dasharray='14 16'/>
-    {Bank.all.map(bank => slipway(bank, rivals.on(bank)))}
+    """
+}
+
+// The center line, the distances and the dock, which go over the wake.
+pub fn markings(rivals: Pair<Contestant>) -> Html {
+  line = "M{-margin} 0H{pixels(dock_distance)}"
+  """
+    <g stroke-dasharray='14 16'><path d='{line}' stroke='{ink}' stroke-width='8'/>
+    <path d='{line}' stroke='{cream}' stroke-width='4'/></g>
     {List.filled_by(reach_count, index => signpost(index * reach_length))}
+    {Bank.all.map(bank => slipway(bank, rivals.on(bank)))}
     """
 }
 
@@ -72,9 +80,10 @@ fn signpost(along: Int) -> Html {
 
 // The ferry, centered on its towing post. It carries a bowl of oranges and a goat.
 pub fn ferry() -> Html {
+  hull = "M-84-26Q-20-52 40-34Q78-22 100 0Q78 22 40 34Q-20 52-84 26Q-94 0-84-26Z"
   """
-    <g stroke='{ink}' stroke-width='3'>
-    <path d='M-84-26Q-20-52 40-34Q78-22 100 0Q78 22 40 34Q-20 52-84 26Q-94 0-84-26Z' fill='{red}'/>
+    <path d='{hull}' stroke='{ink}' stroke-width='17'/><path d='{hull}' stroke='#fff' stroke-width='13'/>
+    <g stroke='{ink}' stroke-width='3'><path d='{hull}' fill='{red}'/>
     <path d='M-79-22Q-20-45 39-28Q70-18 89 0Q70 18 39 28Q-20 45-79 22Q-87 0-79-22Z' fill='none'
       stroke='{cream}' stroke-width='5' stroke-dasharray='0 10'/>
     <path d='M-74-17Q-20-38 37-22Q62-14 78 0Q62 14 37 22Q-20 38-74 17Q-80 0-74-17Z' fill='{saffron}'/>
