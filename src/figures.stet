@@ -12,6 +12,7 @@ pub table Pose | lean: F64 | grip: Grip {
   resting      | 0.0       | :slack
   asking       | -7.0      | :dropped
   answering    | 3.0       | :dropped
+  watching     | 0.0       | :dropped
   flexing      | 0.0       | :dropped
 }
 
@@ -56,7 +57,7 @@ fn mouth(pose: Pose, woman: Contestant) -> Html {
       <path d='M-14 8H1Q0 14-6 14T-14 8Z' fill='{cream}' stroke='{ink}' stroke-width='1.6'/>
       """
     :asking | :answering if woman != :akosua => "<ellipse cx='-6' cy='12' rx='4' ry='3.6'/>"
-    :asking | :answering | :flexing => smile()
+    :asking | :answering | :watching | :flexing => smile()
   }
 }
 
@@ -77,7 +78,7 @@ fn arm(woman: Contestant, side: Int, elbow: (Int, Int), hand: (Int, Int)) -> Htm
 // The hands never touch the rope.
 fn arms(pose: Pose, woman: Contestant) -> Html {
   (front, back) = match pose {
-    :pulling => (((48, -62), (25, -50)), ((48, -62), (25, -50)))
+    :pulling | :watching => (((48, -62), (25, -50)), ((48, -62), (25, -50)))
     :resting => (((37, -58), (36, -38)), ((38, -58), (8, -84)))
     :asking => (((48, -66), (72, -80)), ((38, -58), (4, -68)))
     :answering => (((48, -62), (70, -68)), ((48, -66), (60, -90)))
@@ -120,3 +121,5 @@ pub fn animated(woman: Contestant, poses: [Pose], is_walking: [Bool]) -> Html {
     <g transform='translate({face.text()})'>{head(woman)}</g>{gestures}
     """)
 }
+
+pub fn spectator(woman: Contestant) -> Html { animated(woman, [:watching], [false]) }

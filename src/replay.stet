@@ -21,7 +21,7 @@ pub fn draw(bout: Bout) -> Html {
   hull = motion.turning(headings, scenery.ferry())
   ground: Html = """
     {scenery.landscape(bout.canal)}{wake.draw(bout.rivals, positions, headings)}
-    {scenery.markings(bout.rivals)}
+    {scenery.markings(bout.rivals)}{scenery.spectators(bout.rivals)}
     """
   """
     <clipPath id='view'><rect width='1148' height='610' rx='14'/></clipPath>

@@ -4,6 +4,7 @@ import ./canal { Bank, Canal, Vector, dock_distance, half_width, reach_count, re
 import ./cloth { cobalt, cream, green, ink, lime, magenta, orange, red, saffron, turquoise }
 import ./contestants { Contestant }
 import ./course { pixels }
+import ./figures
 import ./manners { Pair }
 import ./motion { tenths }
 
@@ -68,6 +69,20 @@ fn slipway(bank: Bank, woman: Contestant) -> Html {
     <rect x='{-edge / 2.0}' y='-18' width='{edge}' height='36' fill='{cream}' stroke='{ink}' stroke-width='6'/>
     <text y='7' font-size='20' text-anchor='middle'>{woman.title}</text></g></g>
     """
+}
+
+// The women who aren't in this match wait behind the dock, in two rows.
+pub fn spectators(rivals: Pair<Contestant>) -> Html {
+  var crowd = List<Html>()
+  for at, woman in Contestant.all.filter(each => each != rivals.north and each != rivals.south) {
+    (row, column) = (at / 3, at % 3)
+    x = pixels(dock_distance) + F64(385 + column * 100 + row * 45)
+    crowd.push(
+      "<g transform='translate({x} {row * 105}) scale(.75)'>{figures.spectator(woman)}</g>"
+    )
+  }
+
+  Html.join(crowd)
 }
 
 fn signpost(along: Int) -> Html {
