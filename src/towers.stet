@@ -52,15 +52,17 @@ pub fn draw(bout: Bout, bank: Bank, frames: [Frame], post: [Point]) -> Html {
 }
 
 fn rope(grip: Grip, bank: Bank, post: [Point]) -> Html {
-  (end, sag) = match grip {
-    :taut => (Pose.pulling.bit(), 0.0)
-    :slack => (Pose.resting.bit(), 70.0)
-    :dropped => (Point { x: -70.0, y: -4.0 }, 60.0)
+  end = match grip {
+    :taut => Pose.pulling.bit()
+    :slack => Pose.resting.bit()
+    :dropped => Point { x: -70.0, y: -4.0 }
   }
 
   to = Point { x: feet(bank).x + end.x, y: feet(bank).y + end.y }
   line = motion.bending(post.map(from => {
-    Curve { from, toward: Point { x: (from.x + to.x) / 2.0, y: (from.y + to.y) / 2.0 + sag }, to }
+    // A loose rope bellies out well below its lower end, so that it can't be taken for a taut one.
+    y = if grip is :taut { (from.y + to.y) / 2.0 } else { max(from.y, to.y) + 55.0 }
+    Curve { from, toward: Point { x: (from.x + to.x) / 2.0, y }, to }
   }))
 
   """
