@@ -11,6 +11,9 @@ import ./storyboard
 import ./towers
 import ./wake
 
+// The view only moves sideways when the ferry is farther than this into a field, which is rare.
+const room_across = 235.0
+
 // A panel of 1148 by 764.
 pub fn draw(bout: Bout) -> Html {
   frames = storyboard.frames(bout)
@@ -23,17 +26,25 @@ pub fn draw(bout: Bout) -> Html {
     {scenery.landscape(bout.canal)}{wake.draw(bout.rivals, positions, headings)}
     {scenery.markings(bout.rivals)}{scenery.spectators(bout.rivals)}
     """
-  """
-    <clipPath id='view'><rect width='1148' height='610' rx='14'/></clipPath>
-    <g clip-path='url(#view)'><g transform='translate(470 310)'>
+
+  scene: Html = """
     <g id='landscape'>{motion.moving(passing, ground)}</g>
     <g id='ferry'>{motion.moving(drifting, hull)}</g>
     {Bank.all.map(bank => towers.draw(bout, bank, frames, drifting))}
     {motion.moving(drifting, scenery.towing_post())}
-    </g></g>
+    """
+
+  panning = positions.map(point => {
+    Point { x: 0.0, y: point.y.clamp(-room_across, room_across) - point.y }
+  })
+
+  """
+    <clipPath id='view'><rect width='1148' height='610' rx='14'/></clipPath>
+    <g clip-path='url(#view)'>
+    <g id='scene' transform='translate(470 310)'>{motion.moving(panning, scene)}</g></g>
     <rect width='1148' height='610' rx='14' fill='none' stroke='{ink}' stroke-width='5'/>
     <g id='north-card' transform='translate(14 14)'>{signage.card(bout, :north, frames)}</g>
     <g id='south-card' transform='translate(14 520)'>{signage.card(bout, :south, frames)}</g>
-    <g transform='translate(0 622)'>{signage.captions(bout, frames)}</g>
+    <g id='captions' transform='translate(0 622)'>{signage.captions(bout, frames)}</g>
     """
 }

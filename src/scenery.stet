@@ -8,7 +8,7 @@ import ./figures
 import ./manners { Pair }
 import ./motion { tenths }
 
-// How far the landscape goes on past each end of the course, which is farther than can be seen.
+// How far the landscape goes on around the course, which is farther than can be seen.
 const margin = 1200.0
 
 pub fn landscape(canal: Canal) -> Html {
@@ -22,7 +22,7 @@ pub fn landscape(canal: Canal) -> Html {
     <path d='M63 18h.1M21 54h.1' stroke='{lime}' stroke-width='7'/></pattern>
     <pattern id='bank' width='24' height='16' y='{-edge}' patternUnits='userSpaceOnUse'>
     <rect width='24' height='16' fill='{orange}'/><path d='M0 16L12 0L24 16Z' fill='{cream}'/></pattern>
-    <rect x='{-margin}' y='-400' width='{length + 2.0 * margin}' height='800' fill='url(#rice)'/>
+    <rect x='{-margin}' y='{-margin}' width='{length + 2.0 * margin}' height='{2.0 * margin}' fill='url(#rice)'/>
     <rect x='{-margin}' y='{-edge - 16.0}' width='{margin + length}' height='{2.0 * edge + 32.0}'
       fill='url(#bank)' stroke='{ink}' stroke-width='3'/>
     {List.filled_by(reach_count, index => reach(canal, index))}

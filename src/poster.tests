@@ -1,0 +1,71 @@
+// These read the animation back out of the SVG, and compare it with the tournament's record.
+import ./bout { Bout }
+import ./canal { Bank, Canal }
+import ./manners { Act, Pair }
+
+fn after(text: Str, mark: Str) -> Str {
+  text.cut_text(mark).1 else panic("the picture has no {mark}")
+}
+
+// The values of the first animation in this text.
+fn first_track(text: Str) -> List<Str> { after(text, "values='").cut('\'').0.split(';').list() }
+
+fn centimeters(pixels: Str) -> Int {
+  (5.0 * (pixels.to_float() else panic("{pixels} isn't a number"))).round().to_int()
+    else panic("{pixels} is too large")
+}
+
+// Whether the group of this class is shown, in each frame. Its animation comes just before it.
+fn is_shown(text: Str, class: Str, frames: Size) -> List<Bool> {
+  (before, some(_)) = text.cut_text("<g class='{class}'") else return List.filled(frames, false)
+  last_animation = before.split_text("<animate ").last() else panic("it isn't animated")
+  first_track(last_animation).map(value => value == "inline")
+}
+
+test "the replay shows the featured match's course and acts, beat for beat" (seed: Int) {
+  tournament = Tournament.play(Canal.from_seed(seed))
+  beats = tournament.featured().beats
+  picture = svg(tournament, seed)
+  landscape = first_track(after(picture, "id='landscape'"))
+  ferry = first_track(after(picture, "id='ferry'"))
+  for number, beat in beats {
+    sample = (2 + number + 1) * 4
+    expect -centimeters(landscape[sample].cut(' ').0) == beat.after.ferry.position.along
+    expect centimeters(after(ferry[sample], " ")) == beat.after.ferry.position.across
+  }
+
+  for bank in Bank.all {
+    woman = after(picture, "<g id='{bank}'>").cut_text("<g id=").0
+    shown = ["pulling", "taut", "resting", "asking", "answering"].map(class => {
+      is_shown(woman, class, ferry.size / 4)
+    })
+
+    for number, beat in beats {
+      act: Act = beat.acts.on(bank)
+      expect shown.map(track => track[2 + number])
+        == [act is :pull, act is :pull, act is :rest, act is :ask(_), act is :answer(_)]
+    }
+  }
+}
+
+// The view reaches 15 m to either side of its middle, and the hull needs 2.5 m of that.
+fn keeps_ferry_in_view(played: Bout) -> Bool {
+  picture = replay.draw(played).into_text()
+  offsets = ["id='scene'", "id='ferry'"].map(mark => {
+    first_track(after(picture, mark)).map(value => centimeters(after(value, " ")))
+  })
+
+  every i in 0..offsets[0].size { (offsets[0][i] + offsets[1][i]).abs() <= 1250 }
+}
+
+test "the ferry never leaves the picture" (canal: Canal, rivals: Pair<Contestant>) {
+  expect keeps_ferry_in_view(bout.play(canal, rivals))
+}
+
+test "the view follows a ferry that goes deep into a field" {
+  bouts = Tournament.play(Canal { cross_currents: [0, 0, 0, 0, 41, 138, -138, 0] }).bouts
+  expect bouts.any(
+    played => played.beats.any(beat => beat.after.ferry.position.across.abs() > 1250)
+  )
+  expect bouts.all(keeps_ferry_in_view)
+}
