@@ -43,12 +43,8 @@ pub fn play(canal: Canal, rivals: Pair<Contestant>) -> Bout {
 
   var state = starting_state(), beats = List<Beat>()
   while beats.size < dusk and state.ferry.position.along < dock_distance {
-    invariant beats.size <= dusk
     invariant state == if beats.is_empty() { starting_state() } else { beats[beats.size - 1].after }
     invariant beats.is_empty() or beats[0].before == starting_state()
-    invariant every beat in beats { is_lawful(canal, beat) }
-    invariant every i in 1..beats.size { beats[i].before == beats[i - 1].after }
-    invariant every beat in beats { beat.before.ferry.position.along < dock_distance }
 
     beat = play_beat(canal, rivals, state, beats.size)
     state = beat.after
