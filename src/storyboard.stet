@@ -15,10 +15,16 @@ pub data Caption { talk: Text, ferry: Text }
 pub data Frame { beat: Beat, played: Size, lead_changes: Int, caption: Caption }
 
 pub fn frames(bout: Bout) -> List<Frame> {
+  // The replay is given the very beats that were scored.
+  claim result.size >= opening_frames + bout.beats.size
+  claim every i in 0..bout.beats.size { result[opening_frames + i].beat == bout.beats[i] }
+
   beats = with_opening_and_ending(bout)
   talk = talk_captions(bout, beats)
   var frames = List<Frame>(), ferry = "The ferry is ready."
   for at, beat in beats {
+    invariant frames.size == at and every i in 0..at { frames[i].beat == beats[i] }
+
     played = (at - opening_frames).clamp(0, bout.beats.size)
     changes = lead_changes(bout.beats[..played])
     if played == bout.beats.size {
