@@ -20,7 +20,7 @@ const face = Point { x: -2.0, y: -106.0 }
 
 // Where the rope meets the short end that she bites, which keeps it clear of her face.
 pub fn Pose.bit(self) -> Point {
-  (x, y) = (face.x - 34.0, face.y + 11.0)
+  (x, y) = (face.x - 23.0, face.y + 11.0)
   angle = @lean.to_radians()
   Point { x: x * angle.cos() - y * angle.sin(), y: x * angle.sin() + y * angle.cos() }
 }
@@ -52,8 +52,8 @@ fn smile() -> Html {
 fn mouth(pose: Pose, woman: Contestant) -> Html {
   match pose {
     :pulling | :resting => """
-      <path d='M-34 11H-10' stroke='{ink}' stroke-width='8'/>
-      <path d='M-34 11H-10' stroke='{cream}' stroke-width='4' stroke-dasharray='6 6'/>
+      <path d='M-23 11H-10' stroke='{ink}' stroke-width='8'/>
+      <path d='M-23 11H-10' stroke='{cream}' stroke-width='4' stroke-dasharray='6 6'/>
       <path d='M-14 8H1Q0 14-6 14T-14 8Z' fill='{cream}' stroke='{ink}' stroke-width='1.6'/>
       """
     :asking | :answering if woman != :akosua => "<ellipse cx='-6' cy='12' rx='4' ry='3.6'/>"
