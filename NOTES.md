@@ -14,3 +14,15 @@
 5. Every pair plays from both banks, and neither bank is favored by the rules.
 6. The points go to the woman on whose side the ferry docked.
 7. The replay shows exactly the match that was scored, and no match had more changes of lead.
+
+## Other rules
+- A woman leads when a beat ends with the ferry on her side of the center line, even in her field.
+  Taking the first lead isn't a change of lead, and nor is touching the line and going back.
+- If several matches have the most changes of lead, the one played first is shown.
+- Women with equal points share a place.
+- Nobody may ask while either woman is answering. If both ask on the same beat, both answer.
+- Talking neither tires a jaw nor rests it.
+- A field drains toward the canal, and that's the current there.
+- An answer that the dock cuts short is finished afterward, with the ferry still.
+- A match that reaches 72 beats is a draw. These eight haven't been seen to take more than 49.
+- The same seed always gives the same tournament, and the picture replaces any file of its name.
