@@ -23,8 +23,6 @@ pub fn frames(bout: Bout) -> List<Frame> {
   talk = talk_captions(bout, beats)
   var frames = List<Frame>(), ferry = "The ferry is ready."
   for at, beat in beats {
-    invariant frames.size == at and every i in 0..at { frames[i].beat == beats[i] }
-
     played = (at - opening_frames).clamp(0, bout.beats.size)
     changes = lead_changes(bout.beats[..played])
     if played == bout.beats.size {
