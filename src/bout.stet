@@ -1,8 +1,8 @@
 // One match, which the code calls a bout because `match` is a keyword. It's played once, and the
 // score and the replay are both read from the record that this module keeps of it.
-import ./canal { Bank, Canal, Ferry, dock_distance, half_width }
+import ./canal { Bank, Canal, Ferry, Vector, dock_distance, half_width }
 import ./contestants { Contestant, View }
-import ./manners { Act, Pair, Woman, is_polite, take_turn }
+import ./manners { Act, Pair, Woman, is_polite, jaw_after, strength_on_rope, take_turn }
 
 // A match that's still going after this many beats is called off for the night.
 pub const dusk = 72
@@ -27,14 +27,23 @@ pub type Bout {
 spec fn is_lawful(canal: Canal, beat: Beat) -> Bool {
   before = beat.before.women
   after = beat.after.women
-  north_strength = if beat.acts.north is :pull { before.north.strength(:pull) } else { 0 }
-  south_strength = if beat.acts.south is :pull { before.south.strength(:pull) } else { 0 }
+  north_strength = strength_on_rope(before.north.jaw, beat.acts.north)
+  south_strength = strength_on_rope(before.south.jaw, beat.acts.south)
   beat.after.ferry == beat.before.ferry.towed(canal, north_strength, south_strength)
     and is_polite(before.north, beat.acts.north, beat.acts.south, after.north)
     and is_polite(before.south, beat.acts.south, beat.acts.north, after.south)
+    and after.north.jaw == jaw_after(before.north.jaw, beat.acts.north)
+    and after.south.jaw == jaw_after(before.south.jaw, beat.acts.south)
 }
 
 fn starting_state() -> State {
+  // The ferry lies still in the middle of the starting line, and neither woman has a head start.
+  claim result.ferry.position == Vector { along: 0, across: 0 }
+  claim result.ferry.velocity == Vector { along: 0, across: 0 }
+  claim result.women.north == result.women.south
+  claim result.women.north.jaw == 12
+  claim result.women.north.asked.is_empty() and result.women.north.owes is none
+
   State { ferry: Ferry {}, women: Pair { north: Woman(), south: Woman() } }
 }
 

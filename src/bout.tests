@@ -1,4 +1,3 @@
-import ./canal { Vector }
 import ./manners { Topic }
 
 const calm = Canal { cross_currents: [0; 8] }

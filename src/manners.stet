@@ -43,6 +43,7 @@ pub fn Woman.may_ask(self, topic: Topic, rival: Woman) -> Bool {
 pub fn Woman.strength(self, act: Act) -> Int {
   claim (result > 0) == (act is :pull)
   claim if act is :ask(_) | :answer(_) | :rest { result == 0 }
+  claim result == strength_on_rope(@jaw, act)
 
   if act is :pull { spent_jaw_strength + @jaw } else { 0 }
 }
@@ -111,9 +112,40 @@ pub spec fn is_polite(before: Woman, act: Act, rival_act: Act, after: Woman) -> 
   says_her_line and owes_the_rest and never_interrupts and spends_her_question
 }
 
+// These two rules spell out their numbers, so that a slip in a constant can't change them too.
+pub spec fn strength_on_rope(jaw: Int, act: Act) -> Int {
+  if act is :pull { 4 + jaw } else { 0 }
+}
+
+pub spec fn jaw_after(jaw: Int, act: Act) -> Int {
+  match act {
+    :pull => if jaw == 0 { 0 } else { jaw - 1 }
+    :rest => if jaw > 9 { 12 } else { jaw + 3 }
+    :ask(_) | :answer(_) => jaw
+  }
+}
+
+// Says that a woman got her wish, unless manners forbade it.
+spec fn is_granted(woman: Woman, rival: Woman, wish: Wish, act: Act) -> Bool {
+  if woman.owes is not none { return act is :answer(_) }
+  match wish {
+    :pull => act is :pull
+    :rest => act is :rest
+    :ask(topic) => if woman.asked.has(topic) or rival.owes is not none {
+      act is :rest
+    } else {
+      act == :ask(topic)
+    }
+  }
+}
+
 pub fn take_turn(women: Pair<Woman>, wishes: Pair<Wish>) -> Turn {
   claim is_polite(women.north, result.acts.north, result.acts.south, result.women.north)
   claim is_polite(women.south, result.acts.south, result.acts.north, result.women.south)
+  claim result.women.north.jaw == jaw_after(women.north.jaw, result.acts.north)
+  claim result.women.south.jaw == jaw_after(women.south.jaw, result.acts.south)
+  claim is_granted(women.north, women.south, wishes.north, result.acts.north)
+  claim is_granted(women.south, women.north, wishes.south, result.acts.south)
 
   // Only an answer can keep a woman from pulling.
   claim (result.acts.north is :pull) == (wishes.north is :pull and women.north.owes is none)
