@@ -48,6 +48,8 @@ pub fn Canal.from_seed(seed: Int) -> Canal {
 
 // The half of the canal, or the field beyond it, that a position is in. The center line is neither.
 pub fn Vector.side(self) -> Bank? {
+  claim (result == :north) == (@across < 0) and (result == :south) == (@across > 0)
+
   if @across < 0 { :north } else if @across > 0 { :south } else { none }
 }
 
@@ -55,6 +57,16 @@ pub fn Vector.is_in_field(self) -> Bool { @across.abs() > half_width }
 
 // The first reach goes on behind the start, and the last one past the dock.
 pub fn Canal.current_at(self, position: Vector) -> Vector {
+  // The water runs away from the dock, and out of either field.
+  claim result.along < 0
+  claim if position.across.abs() > half_width { result.across * position.across < 0 }
+  claim every i in 0..reach_count {
+    if position.across.abs() <= half_width
+        and 0 <= position.along - i * reach_length < reach_length {
+      result.across == @cross_currents[i]
+    }
+  }
+
   across = if position.is_in_field() {
     -position.across.sign() * field_drainage
   } else {
@@ -69,12 +81,42 @@ pub fn Canal.current_at(self, position: Vector) -> Vector {
 pub fn rope_force(bank: Bank, strength: Int, position: Vector) -> Vector {
   claim if strength == 0 { result == Vector {} }
 
+  // Pulling always helps the ferry toward the dock, and in the canal it never helps her rival.
+  claim if strength > 0 { result.along > 0 }
+  claim if strength > 0 and position.across.abs() <= half_width {
+    if bank is :north { result.across <= 0 } else { result.across >= 0 }
+  }
+
   gap = bank.sign * half_width - position.across
   Vector { along: strength * forward_gain, across: strength * sideways_gain * gap / half_width }
 }
 
 // The ferry a beat later, given the strength on each rope. This is all that ever moves it.
 pub fn Ferry.towed(self, canal: Canal, north_strength: Int, south_strength: Int) -> Ferry {
+  spec water = canal.current_at(@position)
+  spec north_rope = rope_force(:north, north_strength, @position)
+  spec south_rope = rope_force(:south, south_strength, @position)
+
+  // Take away what the ropes added, and the speed is between the ferry's own and the water's.
+  claim is_between(
+    result.velocity.along - north_rope.along - south_rope.along,
+    @velocity.along,
+    water.along,
+  )
+  claim is_between(
+    result.velocity.across - north_rope.across - south_rope.across,
+    @velocity.across,
+    water.across,
+  )
+
+  // It never jumps: it covers only what its speed allows.
+  claim is_between(result.position.along - @position.along, @velocity.along, result.velocity.along)
+  claim is_between(
+    result.position.across - @position.across,
+    @velocity.across,
+    result.velocity.across,
+  )
+
   current = canal.current_at(@position)
   north = rope_force(:north, north_strength, @position)
   south = rope_force(:south, south_strength, @position)
@@ -90,6 +132,10 @@ pub fn Ferry.towed(self, canal: Canal, north_strength: Int, south_strength: Int)
   }
 
   Ferry { position, velocity }
+}
+
+spec fn is_between(value: Int, one_end: Int, other_end: Int) -> Bool {
+  one_end <= value <= other_end or other_end <= value <= one_end
 }
 
 fn next_speed(speed: Int, current: Int, ropes: Int) -> Int {
