@@ -2,7 +2,7 @@
 // score and the replay are both read from the record that this module keeps of it.
 import ./canal { Bank, Canal, Ferry, Vector, dock_distance, half_width }
 import ./contestants { Contestant, View }
-import ./manners { Act, Pair, Woman, is_polite, jaw_after, strength_on_rope, take_turn }
+import ./manners { Act, Pair, Wish, Woman, is_polite, jaw_after, strength_on_rope, take_turn }
 
 // A match that's still going after this many beats is called off for the night.
 pub const dusk = 72
@@ -50,12 +50,28 @@ fn starting_state() -> State {
 pub fn play(canal: Canal, rivals: Pair<Contestant>) -> Bout {
   claim result.canal == canal and result.rivals == rivals
 
+  // Akosua never asks a question, from either bank.
+  claim every beat in result.beats {
+    every bank: Bank {
+      if rivals.on(bank) is :akosua { beat.acts.on(bank) is not :ask(_) }
+    }
+  }
+
+  play_by(canal, rivals, (woman, view) => woman.wish(view))
+}
+
+// The rules don't depend on who is wishing, so tests can stage matches that no habit leads to.
+fn play_by(canal: Canal, rivals: Pair<Contestant>, wish: fn(Contestant, View) -> Wish) -> Bout {
   var state = starting_state(), beats = List<Beat>()
   while beats.size < dusk and state.ferry.position.along < dock_distance {
     invariant state == if beats.is_empty() { starting_state() } else { beats[beats.size - 1].after }
     invariant beats.is_empty() or beats[0].before == starting_state()
 
-    beat = play_beat(canal, rivals, state, beats.size)
+    beat = play_beat(canal, state, Pair {
+      north: wish(rivals.north, state.view_from(:north, canal, beats.size)),
+      south: wish(rivals.south, state.view_from(:south, canal, beats.size)),
+    })
+
     state = beat.after
     beats.push(beat)
   }
@@ -63,14 +79,10 @@ pub fn play(canal: Canal, rivals: Pair<Contestant>) -> Bout {
   Bout { canal, rivals, beats }
 }
 
-fn play_beat(canal: Canal, rivals: Pair<Contestant>, before: State, number: Size) -> Beat {
+fn play_beat(canal: Canal, before: State, wishes: Pair<Wish>) -> Beat {
   claim result.before == before and is_lawful(canal, result)
 
-  turn = take_turn(before.women, Pair {
-    north: rivals.north.wish(before.view_from(:north, canal, number)),
-    south: rivals.south.wish(before.view_from(:south, canal, number)),
-  })
-
+  turn = take_turn(before.women, wishes)
   ferry = before.ferry.towed(
     canal,
     before.women.north.strength(turn.acts.north),
@@ -98,6 +110,11 @@ pub fn Bout.outcome(self) -> Outcome {
   claim (result == :docked(:north))
     == (end.along >= dock_distance and -half_width <= end.across < 0)
   claim (result == :docked(:south)) == (end.along >= dock_distance and 0 < end.across <= half_width)
+  claim (result is :dead_center) == (end.along >= dock_distance and end.across == 0)
+  claim (result is :in_field) == (end.along >= dock_distance and end.across.abs() > half_width)
+
+  // No match is called off early.
+  claim if result is :nightfall { @beats.size == 72 }
 
   position = @final_state().ferry.position
   if position.along < dock_distance { return :nightfall }

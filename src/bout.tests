@@ -4,6 +4,33 @@ const calm = Canal { cross_currents: [0; 8] }
 
 fn play_calm(north: Contestant, south: Contestant) -> Bout { play(calm, Pair { north, south }) }
 
+// Plays a match in which each woman follows a script, and rests when it runs out.
+pub fn staged(canal: Canal, rivals: Pair<Contestant>, scripts: Pair<List<Wish>>) -> Bout {
+  require rivals.north != rivals.south
+
+  play_by(canal, rivals, (woman, view) => {
+    script = if woman == rivals.north { scripts.north } else { scripts.south }
+    script.get(view.beat) else :rest
+  })
+}
+
+fn resting_then(rests: Size, wishes: [Wish]) -> List<Wish> {
+  List.filled(rests, Wish.rest) + wishes
+}
+
+// Bisi has the lead when night falls, and has just asked after Yaa's mother.
+pub fn cut_off_by_dusk() -> Bout {
+  north = resting_then(70, [:pull, :ask(:mother)])
+  staged(calm, Pair { north: :bisi, south: :yaa }, Pair { north, south: [] })
+}
+
+// Both rest, and then pull on two beats in every three.
+fn late_start(rests: Size) -> Bout {
+  script =
+    resting_then(rests, List.filled_by(dusk, at => if at % 3 == 2 { Wish.rest } else { :pull }))
+  staged(calm, Pair { north: :bisi, south: :yaa }, Pair { north: script, south: script })
+}
+
 // The questions that north asked, each with the beat that she asked it on.
 fn questions(bout: Bout) -> List<(Int, Topic)> {
   var asked = List<(Int, Topic)>()
@@ -33,6 +60,17 @@ test "a change of lead is a crossing from one side to the other" {
 test "a woman who meets her double on calm water docks dead center" {
   woman = each(Contestant.all)
   expect play_calm(woman, woman).outcome() == :dead_center
+}
+
+test "a match that hasn't docked after 72 beats is called off, whoever is leading" {
+  bout = cut_off_by_dusk()
+  expect bout.beats.size == 72 and bout.final_state().ferry.position.side() == :north
+  expect bout.outcome() == :nightfall
+}
+
+test "a ferry that docks on the 72nd beat has docked" {
+  expect late_start(37).beats.size == 72 and late_start(37).outcome() == :dead_center
+  expect late_start(38).outcome() == :nightfall
 }
 
 test "Comfort asks after your mother just before the dock, and it works" {

@@ -1,4 +1,4 @@
-import ./bout { play }
+import ./bout { cut_off_by_dusk, play }
 import ./canal { Canal }
 import ./contestants { Contestant }
 
@@ -65,6 +65,13 @@ test "a question and the gist of its answer are both reported" {
   captions = frames(play(calm, Pair { north: :comfort, south: :yaa })).map(frame => frame.caption)
   expect captions.any(caption => caption.talk == "Comfort asks after Yaa's mother.")
   expect captions.any(caption => caption.talk == "Her mother is well.")
+}
+
+test "nightfall is a draw, and no excuse for half an answer" {
+  ending = copy frames(cut_off_by_dusk())[2 + 72..]
+  expect ending.all(frame => frame.caption.ferry == "It is too dark to continue. It is a draw.")
+  expect ending.filter_map(frame => small_talk.words(:yaa, frame.beat.acts.south))
+    == small_talk.reply(:yaa, :mother).lines
 }
 
 expect [7, 99, 100, 305].map(distance) == ["7 cm", "99 cm", "1.00 m", "3.05 m"]
