@@ -5,6 +5,10 @@ import ./contestants { Contestant }
 import ./manners { Pair }
 
 pub type Tournament { pub readonly bouts: List<Bout> }
+  // Every pair plays once from each bank, and nobody plays herself.
+  claim every north: Contestant, south: Contestant {
+    @bouts.count(played => played.rivals == Pair { north, south }) == Int(north != south)
+  }
 
 pub fn Tournament.play(canal: Canal) -> Tournament {
   claim result.bouts.map(played => played.rivals) == fixtures()
@@ -14,6 +18,10 @@ pub fn Tournament.play(canal: Canal) -> Tournament {
 }
 
 fn fixtures() -> List<Pair<Contestant>> {
+  claim every north: Contestant, south: Contestant {
+    result.count(rivals => rivals == Pair { north, south }) == Int(north != south)
+  }
+
   var pairs = List<Pair<Contestant>>()
   for north in Contestant.all {
     for south in Contestant.all {
