@@ -125,7 +125,51 @@ pub fn Bout.outcome(self) -> Outcome {
 // How often the lead has changed in these beats. A woman leads when a beat ends with the ferry on
 // her side. Taking the first lead isn't a change, and nor is touching the center line.
 pub fn lead_changes(beats: [Beat]) -> Int {
+  claim result == crossings(beats)
+
+  proof crossings_are_between_spells(beats)
   var leaders = beats.filter_map(beat => beat.after.ferry.position.side())
   leaders.dedup()
   max(leaders.size - 1, 0)
+}
+
+// The beats that end with the ferry across the center line from where it was last seen off it.
+pub spec fn crossings(beats: [Beat]) -> Int {
+  last = beats.last() else return 0
+  earlier = beats[..beats.size - 1]
+  was = last_offset(earlier)
+  now = last.after.ferry.position.across
+  crossings(earlier) + Int(was < 0 < now or now < 0 < was)
+}
+
+// How far south the ferry was when a beat last ended off the center line, or 0 if none has.
+spec fn last_offset(beats: [Beat]) -> Int {
+  last = beats.last() else return 0
+  across = last.after.ferry.position.across
+  if across != 0 { across } else { last_offset(beats[..beats.size - 1]) }
+}
+
+// Who led in each spell of the match, in order.
+spec fn spells(beats: [Beat]) -> [Bank] {
+  beats.filter_map(beat => beat.after.ferry.position.side()).deduped()
+}
+
+proof fn crossings_are_between_spells(beats: [Beat]) {
+  claim crossings(beats) == max(spells(beats).size - 1, 0)
+  claim (spells(beats).last() == :north) == (last_offset(beats) < 0)
+  claim (spells(beats).last() == :south) == (last_offset(beats) > 0)
+
+  last = beats.last() else return
+  earlier = beats[..beats.size - 1]
+  crossings_are_between_spells(earlier)
+  leaders = beats.filter_map(beat => beat.after.ferry.position.side())
+  earlier_leaders = earlier.filter_map(beat => beat.after.ferry.position.side())
+  if last.after.ferry.position.side() is some(bank) {
+    prove leaders == earlier_leaders + [bank]
+    prove leaders[..leaders.size - 1] == earlier_leaders
+    prove spells(beats)
+      == if spells(earlier).last() == bank { spells(earlier) } else { spells(earlier) + [bank] }
+  } else {
+    prove leaders == earlier_leaders
+  }
 }

@@ -1,5 +1,5 @@
 // Every match on one canal, and what they add up to.
-import ./bout { Bout, Outcome, lead_changes }
+import ./bout { Bout, Outcome, crossings, lead_changes }
 import ./canal { Bank, Canal }
 import ./contestants { Contestant }
 import ./manners { Pair }
@@ -35,7 +35,8 @@ fn fixtures() -> List<Pair<Contestant>> {
 // The match with the most changes of lead. If several have as many, it's the one played first.
 pub fn Tournament.featured(self) -> read Bout {
   claim @bouts.has(result)
-  claim every other in @bouts { lead_changes(other.beats) <= lead_changes(result.beats) }
+  claim every other in @bouts { crossings(other.beats) <= crossings(result.beats) }
+  claim @bouts.first_where(other => crossings(other.beats) == crossings(result.beats)) == result
 
   index =
     @bouts.find_min_by(played => -lead_changes(played.beats)) else panic("a tournament has matches")
