@@ -9,6 +9,7 @@ pub type Tournament { pub readonly bouts: List<Bout> }
   claim every north: Contestant, south: Contestant {
     @bouts.count(played => played.rivals == Pair { north, south }) == Int(north != south)
   }
+  claim every played in @bouts { played.rivals.north != played.rivals.south }
 
 pub fn Tournament.play(canal: Canal) -> Tournament {
   claim result.bouts.map(played => played.rivals) == fixtures()
@@ -67,13 +68,33 @@ claim every outcome: Outcome {
 // Women with equal points share a place.
 pub data Standing { place: Int, contestant: Contestant, verdicts: List<Verdict> }
 
-pub fn Standing.points(self) -> Int { @verdicts.sum(verdict => verdict.points) }
+pub fn Standing.points(self) -> Int {
+  claim result == 2 * @count(:won) + @count(:drawn)
+
+  @verdicts.sum(verdict => verdict.points)
+}
 
 pub fn Standing.count(self, wanted: Verdict) -> Int {
   @verdicts.count(verdict => verdict == wanted)
 }
 
+// Says that a woman played in this match, and that this is how it went for her.
+spec fn has_verdict(played: Bout, woman: Contestant, wanted: Verdict) -> Bool {
+  is_north = played.rivals.north == woman
+  is_south = played.rivals.south == woman
+  match played.outcome() {
+    :docked(:north) => (is_north and wanted is :won) or (is_south and wanted is :lost)
+    :docked(:south) => (is_south and wanted is :won) or (is_north and wanted is :lost)
+    :dead_center | :in_field | :nightfall => (is_north or is_south) and wanted is :drawn
+  }
+}
+
 fn Tournament.verdicts(self, contestant: Contestant) -> List<Verdict> {
+  claim every wanted: Verdict {
+    result.count(verdict => verdict == wanted)
+      == @bouts.count(played => has_verdict(played, contestant, wanted))
+  }
+
   @bouts.filter_map(played => {
     bank = try Bank.all.first_where(bank => played.rivals.on(bank) == contestant)
     verdict(played.outcome(), bank)
@@ -82,11 +103,32 @@ fn Tournament.verdicts(self, contestant: Contestant) -> List<Verdict> {
 
 // The table, with the most points first.
 pub fn Tournament.standings(self) -> List<Standing> {
+  // Each woman has one row, which counts her own wins, draws and losses.
+  claim every woman: Contestant { result.count(row => row.contestant == woman) == 1 }
+  claim every row in result {
+    every wanted: Verdict {
+      row.count(wanted) == @bouts.count(played => has_verdict(played, row.contestant, wanted))
+    }
+  }
+
+  // Nobody is listed or placed behind a woman with fewer points.
+  claim every i in 1..result.size { result[i - 1].points() >= result[i].points() }
+  claim every row in result {
+    row.place == 1 + result.count(other => other.points() > row.points())
+  }
+
   var rows = Contestant.all.map(contestant => {
     Standing { place: 0, contestant, verdicts: @verdicts(contestant) }
   })
 
+  prove rows.map(row => row.contestant) == Contestant.all
+  prove every woman: Contestant { Contestant.all.count(each => each == woman) == 1 } by {
+    cases woman
+  }
+
+  prove every woman: Contestant { rows.count(row => row.contestant == woman) == 1 }
   rows.sort_by(row => -row.points())
+  prove every woman: Contestant { rows.count(row => row.contestant == woman) == 1 }
   rows.map(row => {
     Standing { ..row, place: 1 + rows.count(other => other.points() > row.points()) }
   })
