@@ -1,6 +1,6 @@
 // A recorded match as a run of captioned frames, each one beat long. There's a still opening, then
 // the beats as they were played, and then a still ending in which any answer is finished.
-import ./bout { Beat, Bout, State, lead_changes }
+import ./bout { Beat, Bout, State, crossings, lead_changes }
 import ./canal { Bank, Vector }
 import ./manners { Act, Pair, Topic, take_turn }
 import ./small_talk
@@ -18,6 +18,19 @@ pub fn frames(bout: Bout) -> List<Frame> {
   // The replay is given the very beats that were scored.
   claim result.size >= opening_frames + bout.beats.size
   claim every i in 0..bout.beats.size { result[opening_frames + i].beat == bout.beats[i] }
+
+  // The frames before and after them add nothing to the match, and each follows on from the last.
+  claim every i in 0..result.size {
+    opening_frames <= i < opening_frames + bout.beats.size or is_idle(result[i].beat)
+  }
+
+  claim every i in 1..result.size { result[i].beat.before == result[i - 1].beat.after }
+
+  // A frame counts just the beats and the changes of lead that came before it.
+  claim every i in 0..result.size {
+    result[i].played == min(max(i - opening_frames, 0), bout.beats.size)
+      and result[i].lead_changes == crossings(bout.beats[..result[i].played])
+  }
 
   beats = with_opening_and_ending(bout)
   talk = talk_captions(bout, beats)
@@ -38,9 +51,21 @@ pub fn frames(bout: Bout) -> List<Frame> {
   frames
 }
 
+// Says that nobody pulls or asks, and the ferry stays as it is.
+spec fn is_idle(beat: Beat) -> Bool {
+  beat.after.ferry == beat.before.ferry
+    and beat.acts.north is :rest | :answer(_)
+    and beat.acts.south is :rest | :answer(_)
+}
+
 fn with_opening_and_ending(bout: Bout) -> List<Beat> {
   claim result.size >= opening_frames + bout.beats.size
   claim result[opening_frames..opening_frames + bout.beats.size] == bout.beats
+  claim every i in 0..result.size {
+    opening_frames <= i < opening_frames + bout.beats.size or is_idle(result[i])
+  }
+
+  claim every i in 1..result.size { result[i].before == result[i - 1].after }
 
   List.filled(opening_frames, pause(bout.beats[0].before)) + bout.beats + ending(bout.final_state())
 }
@@ -51,8 +76,15 @@ fn pause(state: State) -> Beat {
 
 // The end of a match is no excuse for half an answer.
 fn ending(final_state: State) -> List<Beat> {
+  claim result.size >= closing_frames and result[0].before == final_state
+  claim every i in 1..result.size { result[i].before == result[i - 1].after }
+  claim every beat in result { is_idle(beat) }
+
   var beats = List<Beat>(), before = final_state
   while before.women.north.owes is not none or before.women.south.owes is not none {
+    invariant before == if beats.is_empty() { final_state } else { beats[beats.size - 1].after }
+    invariant beats.is_empty() or beats[0].before == final_state
+
     turn = take_turn(before.women, Pair { north: :rest, south: :rest })
     after = State { ..before, women: turn.women }
     beats.push(Beat { before, acts: turn.acts, after })
