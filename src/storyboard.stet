@@ -2,7 +2,7 @@
 // the beats as they were played, and then a still ending in which any answer is finished.
 import ./bout { Beat, Bout, State, crossings, lead_changes }
 import ./canal { Bank, Vector }
-import ./manners { Act, Pair, Topic, take_turn }
+import ./manners { Act, Pair, Topic, is_polite, take_turn }
 import ./small_talk
 
 pub const opening_frames = 2
@@ -32,6 +32,11 @@ pub fn frames(bout: Bout) -> List<Frame> {
       and result[i].lead_changes == crossings(bout.beats[..result[i].played])
   }
 
+  // Every question is followed by its whole answer, even if the match ends first.
+  claim every i in 0..result.size {
+    every asker: Bank { gets_her_answer(result.map(frame => frame.beat), i, asker) }
+  }
+
   beats = with_opening_and_ending(bout)
   talk = talk_captions(bout, beats)
   var frames = List<Frame>(), ferry = "The ferry is ready."
@@ -48,7 +53,60 @@ pub fn frames(bout: Bout) -> List<Frame> {
     frames.push(Frame { beat, played, lead_changes: changes, caption })
   }
 
+  prove frames.map(frame => frame.beat) == beats
+  prove every i in 0..beats.size {
+    every asker: Bank { gets_her_answer(beats, i, asker) }
+  } by {
+    manners_finish_every_answer(beats, i)
+  }
+
   frames
+}
+
+// Says that if she asks on this beat, her rival says each line of the answer on those that follow.
+spec fn gets_her_answer(beats: [Beat], at: Int, asker: Bank) -> Bool {
+  beat = beats.get(at) else return true
+  :ask(topic) = beat.acts.on(asker) else return true
+  at + topic.answer_beats < beats.size and every index in 0..topic.answer_beats {
+    beats[at + 1 + index].acts.on(asker.opposite()) is :answer(line)
+      and line.topic == topic
+      and line.index == index
+  }
+}
+
+spec fn is_mannerly(beat: Beat) -> Bool {
+  is_polite(beat.before.women.north, beat.acts.north, beat.acts.south, beat.after.women.north)
+    and is_polite(beat.before.women.south, beat.acts.south, beat.acts.north, beat.after.women.south)
+}
+
+spec fn ends_with_nothing_owed(beats: [Beat]) -> Bool {
+  beats.last() is some(last)
+    and last.after.women.north.owes is none
+    and last.after.women.south.owes is none
+}
+
+proof fn manners_finish_every_answer(beats: [Beat], at: Int) {
+  require 0 <= at < beats.size, ends_with_nothing_owed(beats)
+  require every beat in beats { is_mannerly(beat) }
+  require every i in 1..beats.size { beats[i].before == beats[i - 1].after }
+  claim gets_her_answer(beats, at, :north)
+  claim gets_her_answer(beats, at, :south)
+
+  prove if at + 1 < beats.size {
+    is_mannerly(beats[at + 1]) and beats[at + 1].before == beats[at + 0].after
+  }
+
+  prove if at + 2 < beats.size {
+    is_mannerly(beats[at + 2]) and beats[at + 2].before == beats[at + 1].after
+  }
+
+  prove if at + 3 < beats.size {
+    is_mannerly(beats[at + 3]) and beats[at + 3].before == beats[at + 2].after
+  }
+
+  prove if at + 4 < beats.size {
+    is_mannerly(beats[at + 4]) and beats[at + 4].before == beats[at + 3].after
+  }
 }
 
 // Says that nobody pulls or asks, and the ferry stays as it is.
@@ -66,6 +124,7 @@ fn with_opening_and_ending(bout: Bout) -> List<Beat> {
   }
 
   claim every i in 1..result.size { result[i].before == result[i - 1].after }
+  claim ends_with_nothing_owed(result) and every beat in result { is_mannerly(beat) }
 
   List.filled(opening_frames, pause(bout.beats[0].before)) + bout.beats + ending(bout.final_state())
 }
@@ -78,7 +137,8 @@ fn pause(state: State) -> Beat {
 fn ending(final_state: State) -> List<Beat> {
   claim result.size >= closing_frames and result[0].before == final_state
   claim every i in 1..result.size { result[i].before == result[i - 1].after }
-  claim every beat in result { is_idle(beat) }
+  claim ends_with_nothing_owed(result)
+  claim every beat in result { is_idle(beat) and is_mannerly(beat) }
 
   var beats = List<Beat>(), before = final_state
   while before.women.north.owes is not none or before.women.south.owes is not none {
