@@ -116,3 +116,18 @@ test "swapping banks on a reflected canal reflects the whole match" (
   expect there.beats.map(beat => beat.after.ferry.mirrored())
     == back.beats.map(beat => beat.after.ferry)
 }
+
+// Matches for testing the replay on, which between them end in every way that there is.
+pub fn samples() -> List<Bout> {
+  [
+    play(Canal.from_seed(388), Pair { north: :comfort, south: :zainab }),
+    play(Canal.from_seed(1), Pair { north: :akosua, south: :comfort }),
+    play(Canal.from_seed(3), Pair { north: :yaa, south: :comfort }),
+    play(Canal.from_seed(37), Pair { north: :bisi, south: :akosua }),
+    late_start(0),
+    cut_off_by_dusk(),
+  ]
+}
+
+expect samples().map(bout => bout.outcome())
+  == [:docked(:north), :docked(:south), :in_field, :dead_center, :dead_center, :nightfall]
