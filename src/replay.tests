@@ -3,8 +3,9 @@ import ./bout { play, samples }
 import ./canal { Canal, Vector }
 import ./contestants { Contestant }
 import ./manners { Pair }
+import ./small_talk
 import ./storyboard { Frame }
-import ./viewer { Place, Shape, find, only }
+import ./viewer { Place, Shape, find, only, texts }
 
 data Screening { bout: Bout, frames: List<Frame>, shapes: List<Shape> }
 
@@ -85,8 +86,79 @@ test "each reach and its signpost are drawn where the rules have them" {
   screen(samples()[0]).expect_canal()
 }
 
+// Which of these classes can be seen among some shapes during a frame.
+fn classes_shown(shapes: [Shape], classes: [Str], frame: Int) -> List<Str> {
+  classes.filter(class => shapes.any(shape => shape.is_shown[frame] and shape.is_in(class)))
+}
+
+fn Screening.expect_woman(self, bank: Bank) {
+  woman = @bout.rivals.on(bank)
+  parts = find(@shapes, "{bank}", "path")
+  clothes = parts.filter(part => part.attribute("fill").starts_with("url(#cloth-"))
+  expect clothes.all(part => part.attribute("fill") == "url(#cloth-{woman})")
+
+  edge = @spot(Vector { across: bank.sign * 600 }, 0)
+  expect (clothes[0].origins[0].y - edge.y) * F64(bank.sign) > 0.0
+
+  speech = find(@shapes, "{bank}", "text")
+  open_mouths = find(@shapes, "{bank}", "ellipse")
+  for at, frame in @frames {
+    has_won = at >= 2 + @bout.beats.size and @winning_bank() == bank
+    act = frame.beat.acts.on(bank)
+    (pose, grip) = match act {
+      :pull => ("pulling", "taut")
+      :rest if has_won => ("flexing", "dropped")
+      :rest => ("resting", "slack")
+      :ask(_) => ("asking", "dropped")
+      :answer(_) => ("answering", "dropped")
+    }
+
+    expect classes_shown(parts, ["pulling", "flexing", "resting", "asking", "answering"], at)
+      == [pose]
+    expect classes_shown(parts, ["taut", "slack", "dropped"], at) == [grip]
+    expect texts(speech, at)
+      == if small_talk.words(woman, act) is some(words) { [words] } else { [] }
+
+    is_aloud = act is :ask(_) | :answer(_) and woman != :akosua
+    expect open_mouths.any(mouth => mouth.is_shown[at]) == is_aloud
+    if woman == :akosua {
+      expect texts(speech, at).all(words => words.starts_with("("))
+    }
+  }
+}
+
+test "each woman is on her own bank, does her own acts and says her own words" {
+  screen(each(samples())).expect_woman(each(Bank.all))
+}
+
+// A rope is a curve, such as "M0 0Q5 5 10 0", with four samples in each frame.
+fn Screening.expect_ropes(self, bank: Bank) {
+  posts = @posts()
+  feet = find(@shapes, "{bank}", "rect")[0].origins
+  for rope in find(@shapes, "{bank}", "animate")
+      .filter(shape => shape.attribute("attributeName") == "d") {
+    track = rope.attribute("values")
+    curves = track.split(';').list()
+    for at, post in posts {
+      [x, y, _, _, end_x, end_y] = curves[4 * at][1..].replace("Q", " ").words().map(viewer.number)
+        else panic("it isn't a curve")
+      origin = rope.origins[at]
+      expect (origin.x + x - post.x).hypot(origin.y + y - post.y) < 0.01
+      expect (origin.x + end_x - feet[at].x).hypot(origin.y + end_y - feet[at].y) < 110.0
+    }
+  }
+}
+
+test "each rope runs from the ferry to the woman who has it" {
+  screen(each(samples())).expect_ropes(each(Bank.all))
+}
+
 test "any match is shown as it was played" (canal: Canal, rivals: Pair<Contestant>) {
   if rivals.north == rivals.south { return }
   screening = screen(play(canal, rivals))
   screening.expect_dock()
+  for bank in Bank.all {
+    screening.expect_woman(bank)
+    screening.expect_ropes(bank)
+  }
 }

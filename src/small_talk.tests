@@ -1,3 +1,5 @@
+import ./manners { Line }
+
 test "a reply has one line for each beat of the answer" {
   topic = each(Topic.all)
   expect reply(each(Contestant.all), topic).lines.size == topic.answer_beats
@@ -12,4 +14,11 @@ test "all that's said is short enough for a speech bubble" {
   topic = each(Topic.all)
   expect question(topic).size <= 30
   expect reply(each(Contestant.all), topic).lines.all(line => line.size <= 30)
+}
+
+test "the words of an act are the speaker's own, a line at a time" {
+  expect words(:zainab, :ask(:roof)) == "Did you get your roof seen to?"
+  expect words(:zainab, :answer(Line { topic: :roof, index: 0 })) == "The goat is still up there."
+  expect words(:akosua, :answer(Line { topic: :weather, index: 1 })) == "(mimes an umbrella)"
+  expect words(:zainab, each(Act.pull, :rest)) is none
 }

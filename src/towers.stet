@@ -17,6 +17,7 @@ fn feet(bank: Bank) -> Point {
 fn pose_for(act: Act, has_won: Bool) -> Pose {
   claim (result.grip is :taut) == (act is :pull)
   claim if act is :ask(_) | :answer(_) { result.grip is :dropped }
+  claim (result is :flexing) == (has_won and act is :rest)
 
   match act {
     :pull => :pulling
@@ -26,14 +27,30 @@ fn pose_for(act: Act, has_won: Bool) -> Pose {
   }
 }
 
-// `post` has the towing post's position at each sample.
-pub fn draw(bout: Bout, bank: Bank, frames: [Frame], post: [Point]) -> Html {
-  woman = bout.rivals.on(bank)
-  poses = frames.map(frame => {
+fn poses_of(bout: Bout, bank: Bank, frames: [Frame]) -> List<Pose> {
+  claim result.size == frames.size
+  claim every i in 0..frames.size {
+    (result[i].grip is :taut) == (frames[i].beat.acts.on(bank) is :pull)
+  }
+
+  // Only the winner flexes, once the match is over and she has finished any answer.
+  claim every i in 0..frames.size {
+    (result[i] is :flexing)
+      == (bout.outcome() == :docked(bank)
+        and frames[i].played == bout.beats.size
+        and frames[i].beat.acts.on(bank) is :rest)
+  }
+
+  frames.map(frame => {
     has_won = frame.played == bout.beats.size and bout.outcome() == :docked(bank)
     pose_for(frame.beat.acts.on(bank), has_won)
   })
+}
 
+// `post` has the towing post's position at each sample.
+pub fn draw(bout: Bout, bank: Bank, frames: [Frame], post: [Point]) -> Html {
+  woman = bout.rivals.on(bank)
+  poses = poses_of(bout, bank, frames)
   is_walking = frames.map(frame => frame.beat.before.ferry != frame.beat.after.ferry)
   ropes = Grip.all.map(grip => {
     motion.showing(poses.map(pose => pose.grip == grip), rope(grip, bank, post))
