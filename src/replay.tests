@@ -153,12 +153,58 @@ test "each rope runs from the ferry to the woman who has it" {
   screen(each(samples())).expect_ropes(each(Bank.all))
 }
 
+// The jaw and the questions are worked out here from her acts alone.
+fn Screening.expect_card(self, bank: Bank) {
+  woman = @bout.rivals.on(bank)
+  card = "{bank}-card"
+  name = only(find(@shapes, card, "text").filter(shape => shape.is_in("name")))
+  expect name.text == woman.title
+  expect (name.origins[0].y - @posts()[0].y) * F64(bank.sign) > 0.0
+  expect only(find(@shapes, card, "use")).attribute("href") == "#motif-{woman}"
+  expect only(find(@shapes, card, "circle")).attribute("fill") == cloth.dyes(woman).ground
+
+  teeth = find(@shapes, card, "rect").filter(shape => shape.attribute("fill") == "#fff")
+  marks = find(@shapes, card, "text").filter(shape => shape.text.trim_chars("?").is_empty())
+  var jaw = 12, questions = 3
+  for at, frame in @frames {
+    act = frame.beat.acts.on(bank)
+    if act is :ask(_) { questions -= 1 }
+    expect texts(marks, at) == ["?".repeat(questions)]
+
+    if at <= 2 + @bout.beats.size { expect teeth.count(tooth => tooth.is_shown[at]) == jaw }
+    if act is :pull { jaw = max(jaw - 1, 0) }
+    if act is :rest { jaw = min(jaw + 3, 12) }
+  }
+}
+
+test "each card has its own woman's name, cloth, jaw and questions" {
+  screen(each(samples())).expect_card(each(Bank.all))
+}
+
+fn Screening.expect_captions(self) {
+  lines = ["talk", "news", "beats", "changes"].map(class => find(@shapes, class, "text"))
+  for at, frame in @frames {
+    expect lines.map(line => texts(line, at)) == [
+      [frame.caption.talk],
+      [frame.caption.ferry],
+      ["Beats: {frame.played} of {@bout.beats.size}"],
+      ["Changes of lead: {frame.lead_changes}"],
+    ]
+  }
+}
+
+test "each frame shows its own captions and counts, and no others" {
+  screen(each(samples())).expect_captions()
+}
+
 test "any match is shown as it was played" (canal: Canal, rivals: Pair<Contestant>) {
   if rivals.north == rivals.south { return }
   screening = screen(play(canal, rivals))
   screening.expect_dock()
+  screening.expect_captions()
   for bank in Bank.all {
     screening.expect_woman(bank)
     screening.expect_ropes(bank)
+    screening.expect_card(bank)
   }
 }
