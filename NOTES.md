@@ -18,6 +18,7 @@
 ## Other rules
 - A woman leads when a beat ends with the ferry on her side of the center line, even in her field.
   Taking the first lead isn't a change of lead, and nor is touching the line and going back.
+- Where the ferry is on the center line, nobody leads, and its wake is plain foam.
 - If several matches have the most changes of lead, the one played first is shown.
 - Women with equal points share a place.
 - Nobody may ask while either woman is answering. If both ask on the same beat, both answer.

@@ -197,10 +197,55 @@ test "each frame shows its own captions and counts, and no others" {
   screen(each(samples())).expect_captions()
 }
 
+// The women whose cloth is in the design that a `use` element names.
+fn Screening.wearers(self, scallop: Shape) -> List<Contestant> {
+  href = scallop.attribute("href")
+  design = @shapes.filter(shape => shape.is_in(href[1..]))
+  expect not design.is_empty()
+  Contestant.all.filter(woman => design.any(shape => {
+    shape.attribute("href") == "#motif-{woman}"
+      or (shape.number("r") == 52.0 and shape.attribute("fill") == cloth.dyes(woman).ground)
+  }))
+}
+
+fn Screening.expect_wake(self) {
+  scallops = find(@shapes, "landscape", "use")
+    .filter(shape => shape.attribute("href").starts_with("#scallop-"))
+  timings = find(@shapes, "landscape", "animateTransform")
+    .filter(shape => shape.attribute("type") == "scale")
+  expect not scallops.is_empty() and timings.size == scallops.size
+
+  start = @spot(Vector {}, 0)
+  passes = course.positions(@frames)
+  for at, scallop in scallops {
+    (x, y) = (scallop.origins[0].x - start.x, scallop.origins[0].y - start.y)
+    leaders: List<Contestant> = if y < 0.0 {
+      [@bout.rivals.north]
+    } else if y > 0.0 {
+      [@bout.rivals.south]
+    } else {
+      []
+    }
+
+    expect @wearers(scallop) == leaders
+
+    // It appears as the ferry passes over it.
+    key_times = timings[at].attribute("keyTimes")
+    appears = viewer.number(key_times.split(';').list()[1]) * F64(passes.size - 1)
+    ferry = passes[appears.round().to_int() else panic("it isn't a time")]
+    expect (ferry.x - x).hypot(ferry.y - y) < 0.1
+  }
+}
+
+test "the wake follows the ferry, in the cloth of whoever leads, and in nobody's if it's level" {
+  screen(each(samples())).expect_wake()
+}
+
 test "any match is shown as it was played" (canal: Canal, rivals: Pair<Contestant>) {
   if rivals.north == rivals.south { return }
   screening = screen(play(canal, rivals))
   screening.expect_dock()
+  screening.expect_wake()
   screening.expect_captions()
   for bank in Bank.all {
     screening.expect_woman(bank)

@@ -1,8 +1,9 @@
 // The wake is a train of overlapping scallops, which spread as the ferry leaves them. Each is in
-// the cloth of the woman whose side it's on, so the wake keeps a record of the lead.
+// the cloth of the woman whose side it's on, so the wake keeps a record of the lead. On the center
+// line nobody leads, and it's plain foam.
 import markup
 import ./canal { Bank }
-import ./cloth { Dyes, ink }
+import ./cloth { Dyes, cream, ink }
 import ./contestants { Contestant }
 import ./manners { Pair }
 import ./motion { Point, tenths }
@@ -12,14 +13,15 @@ const spreading_samples = 15
 
 pub fn draw(rivals: Pair<Contestant>, positions: [Point], headings: [F64]) -> Html {
   scallops = drops(positions).map(at => {
-    bank: Bank = if positions[at].y < 0.0 { :north } else { :south }
+    y = tenths(positions[at].y)
+    design: Literal = if y < 0.0 { "north" } else if y > 0.0 { "south" } else { "level" }
     full = min(at + spreading_samples, positions.size - 1)
-    scallop = motion.spreading(at, full, positions.size, "<use href='#scallop-{bank}'/>")
+    scallop = motion.spreading(at, full, positions.size, "<use href='#scallop-{design}'/>")
     placed: Html = "<g transform='translate({positions[at].text()}) rotate({tenths(headings[at])})'>{scallop}</g>"
     placed
   })
 
-  "<defs>{Bank.all.map(bank => scallop_design(bank, rivals.on(bank)))}</defs>{scallops}"
+  "<defs>{Bank.all.map(bank => scallop_design(bank, rivals.on(bank)))}{foam()}</defs>{scallops}"
 }
 
 // The samples at which a scallop is left, which are spaced out along the ferry's course.
@@ -44,6 +46,10 @@ fn scallop_design(bank: Bank, woman: Contestant) -> Html {
     <circle r='13' fill='{figure}' stroke='{ink}' stroke-width='2'/>
     {List.filled_by(6, at => petal(woman, at * 60))}</g>
     """
+}
+
+fn foam() -> Html {
+  "<circle id='scallop-level' r='64' fill='{cream}' stroke='{ink}' stroke-width='3'/>"
 }
 
 fn petal(woman: Contestant, degrees: Int) -> Html {
