@@ -1,4 +1,4 @@
-import ./bout { cut_off_by_dusk, play }
+import ./bout { cut_off_by_dusk, play, samples }
 import ./canal { Canal }
 import ./contestants { Contestant }
 
@@ -65,6 +65,76 @@ test "a question and the gist of its answer are both reported" {
   captions = frames(play(calm, Pair { north: :comfort, south: :yaa })).map(frame => frame.caption)
   expect captions.any(caption => caption.talk == "Comfort asks after Yaa's mother.")
   expect captions.any(caption => caption.talk == "Her mother is well.")
+}
+
+fn verdict_shown(played: Bout) -> Text { frames(played)[2 + played.beats.size].caption.ferry }
+
+test "each way of ending has its own verdict" {
+  expect samples().map(verdict_shown) == [
+    "The ferry has docked on Comfort's side, by 2.95 m.",
+    "The ferry has docked on Comfort's side, by 1.09 m.",
+    "The ferry has arrived in a field. It is a draw.",
+    "The ferry has docked in the middle. It is a draw.",
+    "The ferry has docked in the middle. It is a draw.",
+    "It is too dark to continue. It is a draw.",
+  ]
+}
+
+test "a win is announced only at the end, by the ferry's distance from the center line" (
+  canal: Canal,
+  rivals: Pair<Contestant>,
+) {
+  played = play(canal, rivals)
+  :docked(bank) = played.outcome() else return
+  centimeters = played.final_state().ferry.position.across.abs()
+  margin = if centimeters < 100 {
+    "{centimeters} cm"
+  } else {
+    "{(F64(centimeters) / 100.0).to_fixed(2)} m"
+  }
+
+  announcement = "The ferry has docked on {rivals.on(bank).title}'s side, by {margin}."
+  for at, frame in frames(played) {
+    expect (frame.caption.ferry == announcement) == (at >= 2 + played.beats.size)
+  }
+}
+
+test "the captions say who asked whom about what, and give the gist of her own answer" (
+  canal: Canal,
+  rivals: Pair<Contestant>,
+) {
+  bank = each(Bank.all)
+  (speaker, rival) = (rivals.on(bank), rivals.on(bank.opposite()))
+  for frame in frames(play(canal, rivals)) {
+    said = frame.caption.talk
+    match (frame.beat.acts.on(bank), frame.beat.acts.on(bank.opposite())) {
+      (:ask(_), :ask(_)) => expect said == "Both ladies ask at once."
+      (:ask(topic), _) => {
+        expect said.starts_with(speaker.title) and said.ends_with(" {topic}.")
+        expect said.contains(" {rival.title}")
+      }
+      (:answer(line), :answer(_)) if line.index > 0 => expect said.starts_with("Both answer")
+      (:answer(line), _) if line.index > 0 => {
+        expect said == small_talk.reply(speaker, line.topic).gist
+      }
+      else => {}
+    }
+  }
+}
+
+test "each change of lead in the canal is reported as it happens" (
+  canal: Canal,
+  rivals: Pair<Contestant>,
+) {
+  played = play(canal, rivals)
+  for frame in frames(played) {
+    if not 0 < frame.played < played.beats.size { continue }
+    beat = played.beats[frame.played - 1]
+    (from, to) = (beat.before.ferry.position, beat.after.ferry.position)
+    if from.side() == to.side() or from.is_in_field() or to.is_in_field() { continue }
+    subject = if to.side() is some(bank) { rivals.on(bank).title } else { "undecided" }
+    expect frame.caption.ferry.contains(subject)
+  }
 }
 
 test "nightfall is a draw, and no excuse for half an answer" {
