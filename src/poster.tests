@@ -69,3 +69,21 @@ test "the view follows a ferry that goes deep into a field" {
   )
   expect bouts.all(keeps_ferry_in_view)
 }
+
+test "the poster holds the featured match's replay, the standings and the canal's number" {
+  tournament = Tournament.play(Canal.from_seed(56))
+  picture = svg(tournament, 56)
+  expect picture.contains(replay.draw(tournament.featured()).xml())
+  expect picture.contains(leaderboard.draw(tournament.standings()).xml())
+  expect picture.contains(">on Canal No. 56<")
+}
+
+test "everything that the poster refers to is defined in it, once" (seed: Int) {
+  picture = svg(Tournament.play(Canal.from_seed(seed)), seed)
+  defined = picture.split_text(" id='")[1..].map(rest => rest.cut('\'').0)
+  for (mark, end) in [("href='#", "'"), ("url(#", ")")] {
+    for name in Set.of(picture.split_text(mark)[1..].map(rest => rest.cut_text(end).0)) {
+      expect defined.count(id => id == name) == 1
+    }
+  }
+}

@@ -1,0 +1,6 @@
+// The dock, the wake and the standings all tell the women apart by their cloth.
+test "no two women have the same ground or the same motif" {
+  (one, other) = (each(Contestant.all), each(Contestant.all))
+  expect (dyes(one).ground == dyes(other).ground) == (one == other)
+  expect (motif(one).text() == motif(other).text()) == (one == other)
+}
