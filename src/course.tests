@@ -15,3 +15,24 @@ test "each frame starts and ends where the record has the ferry" (
     expect points[at * 4 + 4].text() == point(frame.beat.after.ferry.position).text()
   }
 }
+
+test "within a beat, the ferry's speed changes evenly from one recorded speed to the next" (
+  canal: Canal,
+  rivals: Pair<Contestant>,
+) {
+  played = play(canal, rivals)
+  points = positions(storyboard.frames(played))
+  for number, beat in played.beats {
+    (from, to) = (beat.before.ferry.velocity, beat.after.ferry.velocity)
+    for quarter in 0..4 {
+      at = (2 + number) * 4 + quarter
+      middle = (F64(quarter) + 0.5) / 4.0
+      along = F64(from.along) + F64(to.along - from.along) * middle
+      across = F64(from.across) + F64(to.across - from.across) * middle
+
+      // A pixel in a quarter of a beat is 20 cm a beat. The record rounds off half a centimeter.
+      expect (20.0 * (points[at + 1].x - points[at].x) - along).abs() < 0.501
+      expect (20.0 * (points[at + 1].y - points[at].y) - across).abs() < 0.501
+    }
+  }
+}

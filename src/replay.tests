@@ -86,6 +86,38 @@ test "each reach and its signpost are drawn where the rules have them" {
   screen(samples()[0]).expect_canal()
 }
 
+test "the towing post and the center line, which decide a match, are where the record has them" {
+  screening = screen(samples()[0])
+  post = only(find(screening.shapes, "scene", "circle").filter(shape => shape.number("r") == 10.0))
+  expect post.origins == screening.posts()
+
+  lines = find(screening.shapes, "landscape", "path")
+    .filter(shape => shape.attribute("d") == "M-1200 0H2400")
+  expect not lines.is_empty()
+  expect lines.all(line => line.origins[0] == screening.spot(Vector {}, 0))
+}
+
+test "the ripples slide the way that they point, as fast as the current" {
+  screening = screen(samples()[0])
+  for reach, cross_current in screening.bout.canal.cross_currents {
+    slide = only(find(screening.shapes, "reach-{reach}", "animateTransform"))
+    expect slide.attribute("from") == "0 0" and slide.attribute("to") == "30 0"
+
+    // A tile is 150 cm, and a beat lasts 1.7 s.
+    seconds = viewer.number(slide.attribute("dur").trim_suffix("s"))
+    expect (seconds - 1.7 * 150.0 / F64(cross_current).hypot(60.0)).abs() < 0.051
+  }
+}
+
+test "the six who aren't playing watch" {
+  screening = screen(each(samples()))
+  clothes = find(screening.shapes, "landscape", "path").map(shape => shape.attribute("fill"))
+  for woman in Contestant.all {
+    expect clothes.has("url(#cloth-{woman})")
+      == Bank.all.all(bank => screening.bout.rivals.on(bank) != woman)
+  }
+}
+
 // Which of these classes can be seen among some shapes during a frame.
 fn classes_shown(shapes: [Shape], classes: [Str], frame: Int) -> List<Str> {
   classes.filter(class => shapes.any(shape => shape.is_shown[frame] and shape.is_in(class)))
@@ -135,21 +167,27 @@ test "each woman is on her own bank, does her own acts and says her own words" {
 fn Screening.expect_ropes(self, bank: Bank) {
   posts = @posts()
   feet = find(@shapes, "{bank}", "rect")[0].origins
-  for rope in find(@shapes, "{bank}", "animate")
-      .filter(shape => shape.attribute("attributeName") == "d") {
+  for rope in find(@shapes, "{bank}", "animate") {
+    if rope.attribute("attributeName") != "d" { continue }
     track = rope.attribute("values")
     curves = track.split(';').list()
     for at, post in posts {
-      [x, y, _, _, end_x, end_y] = curves[4 * at][1..].replace("Q", " ").words().map(viewer.number)
+      [x, y, _, bend_y, end_x, end_y] = curves[4 * at][1..].replace("Q", " ")
+          .words()
+          .map(viewer.number)
         else panic("it isn't a curve")
       origin = rope.origins[at]
       expect (origin.x + x - post.x).hypot(origin.y + y - post.y) < 0.01
       expect (origin.x + end_x - feet[at].x).hypot(origin.y + end_y - feet[at].y) < 110.0
+
+      // Only a taut rope is straight, and only a dropped one ends on the ground.
+      expect ((bend_y - (y + end_y) / 2.0).abs() < 0.2) == rope.is_in("taut")
+      expect (feet[at].y - (origin.y + end_y) < 10.0) == rope.is_in("dropped")
     }
   }
 }
 
-test "each rope runs from the ferry to the woman who has it" {
+test "each rope runs from the ferry to its woman, and looks as tight as it is" {
   screen(each(samples())).expect_ropes(each(Bank.all))
 }
 
