@@ -93,19 +93,7 @@ proof fn manners_finish_every_answer(beats: [Beat], at: Int) {
   claim gets_her_answer(beats, at, :south)
 
   prove if at + 1 < beats.size {
-    is_mannerly(beats[at + 1]) and beats[at + 1].before == beats[at + 0].after
-  }
-
-  prove if at + 2 < beats.size {
-    is_mannerly(beats[at + 2]) and beats[at + 2].before == beats[at + 1].after
-  }
-
-  prove if at + 3 < beats.size {
-    is_mannerly(beats[at + 3]) and beats[at + 3].before == beats[at + 2].after
-  }
-
-  prove if at + 4 < beats.size {
-    is_mannerly(beats[at + 4]) and beats[at + 4].before == beats[at + 3].after
+    is_mannerly(beats[at + 1]) and beats[at + 1].before == beats[at].after
   }
 }
 

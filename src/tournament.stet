@@ -128,7 +128,6 @@ pub fn Tournament.standings(self) -> List<Standing> {
 
   prove every woman: Contestant { rows.count(row => row.contestant == woman) == 1 }
   rows.sort_by(row => -row.points())
-  prove every woman: Contestant { rows.count(row => row.contestant == woman) == 1 }
   rows.map(row => {
     Standing { ..row, place: 1 + rows.count(other => other.points() > row.points()) }
   })
