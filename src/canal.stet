@@ -25,6 +25,8 @@ pub table Bank | sign: Int {
 }
 
 pub fn Bank.opposite(self) -> Bank {
+  claim result != self
+
   if self is :north { :south } else { :north }
 }
 

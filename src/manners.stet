@@ -78,6 +78,9 @@ fn Woman.after(self, act: Act, rival_act: Act) -> Woman {
 pub data Pair<T> { north: T, south: T }
 
 pub fn Pair.on(self, bank: Bank) -> read T {
+  claim if bank is :north { identical(result, @north) }
+  claim if bank is :south { identical(result, @south) }
+
   if bank is :north { @north } else { @south }
 }
 
