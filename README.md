@@ -27,28 +27,54 @@ In the replay, each woman's card shows her jaw and the questions that she has le
 point the way of the current, and the wake is in the cloth of whoever was leading.
 
 ## What's proved
-For every canal and every pair:
-- On each beat of a match, the ferry moves by one function of its position, its speed, the canal
-  and the two ropes, and nothing moves it between beats. Reflecting the canal and swapping the ropes
-  reflects that move, so the water favors neither bank. The function's numbers are only tested.
-- A woman who is asking, answering or resting puts nothing on her rope.
-- A woman who is asked says each line of her answer on the beats that follow, and nobody
-  interrupts. Finishing an answer after the ferry has docked is only tested.
-- Nobody asks the same question twice in a match, and Akosua never wishes to ask one.
-- A match is won by the woman on whose side the ferry docked, and always hands out 2 points. Adding
-  them up into the standings is only tested.
-- The featured match is one of the tournament's own records, none has more changes of lead, and the
-  replay's frames hold its beats unchanged. Counting the changes is only tested.
+For every canal and every pair, of the record that's kept of each match:
+- A match starts with the ferry still and the women equal, and nothing changes between beats.
+- On each beat, the ferry's new speed is what the two ropes add, on top of a speed between its own
+  and the water's, and it covers only what its speed allows. While it's in the canal, no rope
+  draws it toward the rival's bank. Reflecting the canal and swapping the ropes reflects the move,
+  so the water favors neither bank. The strength of the drag, the currents and the ropes is only
+  tested, as are the canal's size and the length of each answer.
+- A woman who is asking, answering or resting puts nothing on her rope. One who pulls puts on 4
+  more than her jaw. A jaw starts at 12, loses 1 for a pull and gains 3 for a rest, within 0 to 12,
+  and talking leaves it alone.
+- A woman does as she wishes, unless she owes an answer, or her question would be a repeat or an
+  interruption. Nobody asks the same question twice in a match, and Akosua never asks one.
+- A woman who is asked says each line of her answer on the beats that follow. If the match ends
+  first, she finishes it in the replay's frames.
+- A match is won by the woman on whose side the ferry docked, and is otherwise a draw. It's called
+  off only after 72 beats, and always hands out 2 points.
+
+Of the tournament:
+- Every pair plays exactly once from each bank, all on one canal, and nobody plays herself.
+- Each woman has one row in the standings, with her own wins, draws and losses, and 2 points for a
+  win and 1 for a draw. The rows are in order of points, and equal points share a place.
+- The featured match is the first of the tournament's own records with the most changes of lead,
+  counted from the ferry's positions.
+
+Of the frames that the replay is drawn from:
+- They hold the match's beats unchanged and in order, with true counts of beats and of changes of
+  lead. In those before and after, the ferry is still and nobody pulls or asks.
+- The pose that's chosen for a woman has a taut rope just when she pulls. Only the winner's is a
+  flex, and only after the match.
+
+The proofs stop at those records, rows, frames and poses. They're about calls that return: overflow
+and indexes are checked at run time.
 
 ## What's only tested
-- Every pair plays once from each bank, which is tried for all pairs.
-- The SVG shows the recorded course and acts. test/watch.py, which needs Python 3, also referees the
-  saved picture: it works the course out again from the drawn currents and poses.
-- The characters' habits, the small talk and the captions.
+- **The picture.** Tests read the SVG back, frame by frame, and compare it with the record: the
+  course, the canal, the dock, the wake, each woman's pose, rope, words and card, the captions and
+  the standings. They use generated matches, and samples of every ending. No habit has been seen to
+  last 72 beats, so that match is scripted.
+- **The built command.** test/watch.py, which needs Python 3, referees the saved picture: it works
+  the course out again from the drawn currents and poses.
+- **The printed report,** whose table is compared with where each ferry stopped.
+- **The words:** the small talk, the captions, and the verdict with its margin.
+- **The characters' habits,** and that each plays the same from either bank.
 
-Overflow and indexes are checked at run time. The picture has been looked at only in Chromium.
+Nothing checks what's only for looks, such as the artwork, a woman's lean and stride, and the swing
+of the hull. The picture has been looked at only in Chromium.
 
 ## The code
 In src/, the game is `canal`, `manners`, `contestants`, `bout` and `tournament`. `small_talk` and
 `storyboard` turn a match's record into captioned frames, which `report` prints. The rest draw,
-from `poster` down.
+from `poster` down. viewer.tests reads an SVG back, for the other tests.
