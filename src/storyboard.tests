@@ -145,3 +145,28 @@ test "nightfall is a draw, and no excuse for half an answer" {
 }
 
 expect [7, 99, 100, 305].map(distance) == ["7 cm", "99 cm", "1.00 m", "3.05 m"]
+
+// The frame that begins when this many beats of a match have been played.
+fn frame_after(played: Size, seed: Int, north: Contestant, south: Contestant) -> Frame {
+  frames(play(Canal.from_seed(seed), Pair { north, south }))[2 + played]
+}
+
+test "the winner's mouth isn't said to be full once she has dropped her rope" {
+  expect frame_after(44, 31, :zainab, :fatou).caption.talk == "Both ladies have their mouths full."
+  expect frame_after(45, 31, :zainab, :fatou).caption == Caption {
+    talk: "Nothing is said.",
+    ferry: "The ferry has docked on Zainab's side, by 3.24 m.",
+  }
+}
+
+test "two women who are pulling again aren't said to be answering" {
+  frame = frame_after(28, 69, :yaa, :fatou)
+  expect frame.beat.acts.north is :pull and frame.beat.acts.south is :pull
+  expect frame.caption.talk == "Nothing is said."
+}
+
+test "a ferry that sets off along the center line isn't still said to be ready" {
+  frame = frame_after(each(1..=5), 76, :comfort, :akosua)
+  expect frame.beat.before.ferry.position.along > 0
+  expect frame.caption.ferry == "The ferry is undecided."
+}
