@@ -1,6 +1,8 @@
-import ./bout { cut_off_by_dusk, play, samples }
+import ./bout { cut_off_by_dusk, play, samples, staged }
 import ./canal { Canal }
 import ./contestants { Contestant }
+import ./manners { Wish }
+import ./tournament { Tournament }
 
 const calm = Canal { cross_currents: [0; 8] }
 
@@ -169,4 +171,89 @@ test "a ferry that sets off along the center line isn't still said to be ready" 
   frame = frame_after(each(1..=5), 76, :comfort, :akosua)
   expect frame.beat.before.ferry.position.along > 0
   expect frame.caption.ferry == "The ferry is undecided."
+}
+
+// Whether a viewer would agree with the sentence on the talk. One that isn't known here is false.
+fn is_talk_true(played: Bout, shown: [Frame], at: Size) -> Bool {
+  said = shown[at].caption.talk
+  (acts, last_acts) = (shown[at].beat.acts, shown[max(at - 1, 0)].beat.acts)
+  is_silent = Bank.all.all(bank => acts.on(bank) is :pull | :rest)
+  is_over = at >= 2 + played.beats.size
+  match said {
+    "The ladies take their ropes." => at < 2
+    "Nothing is said." | "There is a companionable silence." => is_silent
+    "The conversation lapses." =>
+      is_silent and Bank.all.any(bank => not shown[at].beat.before.women.on(bank).asked.is_empty())
+    "Both ladies have their mouths full." => is_silent and not is_over
+    "The ladies are thanked." => is_silent and is_over
+    "Both ladies ask at once." =>
+      [acts, last_acts].any(both => both.north is :ask(_) and both.south is :ask(_))
+    "Both answer in full. Neither is listening." =>
+      acts.north is :answer(_) and acts.south is :answer(_)
+    else => Bank.all.any(bank => {
+      // It reports her latest question as it's asked or a beat later, and after that its answer.
+      (asker, rival) = (played.rivals.on(bank), played.rivals.on(bank.opposite()))
+      topic = shown[at].beat.after.women.on(bank).asked.last() else return false
+      if acts.on(bank) is :ask(_) or last_acts.on(bank) is :ask(_) {
+        said.starts_with(asker.title)
+          and said.contains(" {rival.title}")
+          and said.ends_with(" {topic}.")
+      } else {
+        said == small_talk.reply(rival, topic).gist
+      }
+    })
+  }
+}
+
+// The same for the sentence on the ferry, which is about where it is as the frame begins.
+fn is_news_true(played: Bout, shown: [Frame], at: Size) -> Bool {
+  said = shown[at].caption.ferry
+  here = shown[at].beat.before.ferry.position
+  earlier = shown[..at].map(frame => frame.beat.before.ferry.position)
+  has_arrived = here.along >= 12_000
+  match said {
+    "The ferry is ready." => at <= 2
+    "The ferry is undecided." => here.across == 0
+    "The ferry has entered a field." => here.is_in_field()
+    "The ferry has rejoined the canal." =>
+      not here.is_in_field() and earlier.any(was => was.is_in_field())
+    "The ferry has docked in the middle. It is a draw." => has_arrived and here.across == 0
+    "The ferry has arrived in a field. It is a draw." => has_arrived and here.is_in_field()
+    "It is too dark to continue. It is a draw." => not has_arrived and at >= 2 + 72
+    else => {
+      bank = here.side() else return false
+      match said.replace(played.rivals.on(bank).title, "LEADER").cut_text(", by ").0 {
+        "The ferry inclines toward LEADER." | "The ferry now favors LEADER." => true
+        "On reflection, the ferry prefers LEADER." => true
+        "LEADER has the ferry for the time being." => not has_arrived
+        "The ferry has gone back to LEADER." => earlier.any(was => was.side() == bank)
+        "The ferry has docked on LEADER's side" => has_arrived and not here.is_in_field()
+        else => false
+      }
+    }
+  }
+}
+
+// Each sentence that's false, with the frame that shows it.
+fn false_captions(played: Bout) -> List<(Int, Text)> {
+  shown = frames(played)
+  var found = List<(Int, Text)>()
+  for at, frame in shown {
+    if not is_talk_true(played, shown, at) { found.push((at, frame.caption.talk)) }
+    if not is_news_true(played, shown, at) { found.push((at, frame.caption.ferry)) }
+  }
+
+  found
+}
+
+test "every sentence is true in every frame that shows it, in any tournament" (canal: Canal) {
+  for played in Tournament.play(canal).bouts { expect false_captions(played) == [] }
+}
+
+test "every sentence is true whatever the women wish" (canal: Canal, scripts: Pair<List<Wish>>) {
+  expect false_captions(staged(canal, Pair { north: :bisi, south: :yaa }, scripts)) == []
+}
+
+test "every sentence is true however the match ends" {
+  expect false_captions(each(samples())) == []
 }
