@@ -14,6 +14,7 @@
 5. Every pair plays from both banks, and neither bank is favored by the rules.
 6. The points go to the woman on whose side the ferry docked.
 7. The replay shows exactly the match that was scored, and no match had more changes of lead.
+8. A caption is true in every frame that shows it.
 
 ## Other rules
 - A woman leads when a beat ends with the ferry on her side of the center line, even in her field.
@@ -25,5 +26,7 @@
 - Talking neither tires a jaw nor rests it.
 - A field drains toward the canal, and that's the current there.
 - An answer that the dock cuts short is finished afterward, with the ferry still.
+- The caption on a question stays up for the first line of the answer, so that it can be read. The
+  caption on the ferry is about where it was when the last beat ended.
 - A match that reaches 72 beats is a draw. These eight haven't been seen to take more than 49.
 - The same seed always gives the same tournament, and the picture replaces any file of its name.

@@ -45,7 +45,7 @@ pub fn frames(bout: Bout) -> List<Frame> {
     changes = lead_changes(bout.beats[..played])
     if played == bout.beats.size {
       ferry = verdict(bout)
-    } else if played > 0 and ferry_news(bout, bout.beats[played - 1], changes) is some(news) {
+    } else if played > 0 and ferry_news(bout, played, changes) is some(news) {
       ferry = news
     }
 
@@ -142,11 +142,15 @@ fn ending(final_state: State) -> List<Beat> {
   beats + List.filled(closing_frames, pause(before))
 }
 
+const nothing_said: Str = "Nothing is said."
+const mouths_full: Str = "Both ladies have their mouths full."
+const both_answering: Str = "Both answer in full. Neither is listening."
+
 const lulls: List<Text> = [
-  "Nothing is said.",
+  nothing_said,
   "The conversation lapses.",
   "There is a companionable silence.",
-  "Both ladies have their mouths full.",
+  mouths_full,
 ]
 
 fn talk_captions(bout: Bout, beats: [Beat]) -> List<Text> {
@@ -154,14 +158,17 @@ fn talk_captions(bout: Bout, beats: [Beat]) -> List<Text> {
   var silent_beats = 0, lull_count = 0
   for at, beat in beats {
     is_silent = not beat.acts.north.is_talk() and not beat.acts.south.is_talk()
+    is_over = at >= opening_frames + bout.beats.size
     silent_beats = if is_silent { silent_beats + 1 } else { 0 }
     if talk_news(bout, beat.acts) is some(news) {
       caption = news
     } else if at == beats.size - closing_frames + 1 {
       caption = "The ladies are thanked."
-    } else if silent_beats == 3 and at < opening_frames + bout.beats.size {
+    } else if silent_beats == 3 and not is_over {
       caption = lulls[lull_count % lulls.size]
       lull_count += 1
+    } else if (caption == both_answering and is_silent) or (caption == mouths_full and is_over) {
+      caption = nothing_said
     }
 
     captions.push(caption)
@@ -178,7 +185,7 @@ fn talk_news(bout: Bout, acts: Pair<Act>) -> Text? {
     (:ask(_), :ask(_)) => "Both ladies ask at once."
     (:ask(topic), _) => inquiry(north.title, topic, south.title)
     (_, :ask(topic)) => inquiry(south.title, topic, north.title)
-    (:answer(line), :answer(_)) if line.index > 0 => "Both answer in full. Neither is listening."
+    (:answer(line), :answer(_)) if line.index > 0 => both_answering
     (:answer(line), _) if line.index > 0 => small_talk.reply(north, line.topic).gist
     (_, :answer(line)) if line.index > 0 => small_talk.reply(south, line.topic).gist
     else => none
@@ -193,13 +200,15 @@ fn inquiry(asker: Str, topic: Topic, rival: Str) -> Text {
   }
 }
 
-// What the ferry did on a beat that has just ended, if it's worth a remark.
-fn ferry_news(bout: Bout, beat: Beat, lead_changes: Int) -> Text? {
+// What the ferry did on the last of the beats played, if it's worth a remark. Setting off always
+// is.
+fn ferry_news(bout: Bout, played: Size, lead_changes: Int) -> Text? {
+  beat = bout.beats[played - 1]
   from = beat.before.ferry.position
   to = beat.after.ferry.position
   if to.is_in_field() and not from.is_in_field() { return "The ferry has entered a field." }
   if from.is_in_field() and not to.is_in_field() { return "The ferry has rejoined the canal." }
-  if to.side() == from.side() { return none }
+  if played > 1 and to.side() == from.side() { return none }
 
   bank = to.side() else return "The ferry is undecided."
   leader = bout.rivals.on(bank).title
