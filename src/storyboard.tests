@@ -257,3 +257,9 @@ test "every sentence is true whatever the women wish" (canal: Canal, scripts: Pa
 test "every sentence is true however the match ends" {
   expect false_captions(each(samples())) == []
 }
+
+test "waiting for an answer after the match doesn't give a woman a jaw that she never had" {
+  played = play(Canal.from_seed(19), Pair { north: :ngozi, south: :fatou })
+  jaws = frames(played)[2 + played.beats.size..].map(frame => frame.beat.before.women.north.jaw)
+  expect jaws == List.filled(8, played.final_state().women.north.jaw)
+}
