@@ -209,7 +209,8 @@ fn Screening.expect_card(self, bank: Bank) {
     if act is :ask(_) { questions -= 1 }
     expect texts(marks, at) == ["?".repeat(questions)]
 
-    if at <= 2 + @bout.beats.size { expect teeth.count(tooth => tooth.is_shown[at]) == jaw }
+    expect teeth.count(tooth => tooth.is_shown[at]) == jaw
+    if at >= 2 + @bout.beats.size { continue }
     if act is :pull { jaw = max(jaw - 1, 0) }
     if act is :rest { jaw = min(jaw + 3, 12) }
   }

@@ -97,9 +97,11 @@ proof fn manners_finish_every_answer(beats: [Beat], at: Int) {
   }
 }
 
-// Says that nobody pulls or asks, and the ferry stays as it is.
+// Says that nobody pulls or asks, and the ferry and both jaws stay as they are.
 spec fn is_idle(beat: Beat) -> Bool {
   beat.after.ferry == beat.before.ferry
+    and beat.after.women.north.jaw == beat.before.women.north.jaw
+    and beat.after.women.south.jaw == beat.before.women.south.jaw
     and beat.acts.north is :rest | :answer(_)
     and beat.acts.south is :rest | :answer(_)
 }
