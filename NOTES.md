@@ -25,7 +25,8 @@
 - Nobody may ask while either woman is answering. If both ask on the same beat, both answer.
 - Talking neither tires a jaw nor rests it.
 - A field drains toward the canal, and that's the current there.
-- An answer that the dock cuts short is finished afterward, with the ferry still.
+- An answer that the dock cuts short is finished afterward, with the ferry still and both jaws as
+  the match left them.
 - The caption on a question stays up for the first line of the answer, so that it can be read. The
   caption on the ferry is about where it was when the last beat ended.
 - A match that reaches 72 beats is a draw. These eight haven't been seen to take more than 49.

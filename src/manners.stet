@@ -161,3 +161,11 @@ pub fn take_turn(women: Pair<Woman>, wishes: Pair<Wish>) -> Turn {
     women: Pair { north: women.north.after(north, south), south: women.south.after(south, north) },
   }
 }
+
+// Once the match is over, any answer goes on, but nobody's jaw changes.
+pub fn turn_after_match(women: Pair<Woman>) -> Turn {
+  var turn = take_turn(women, Pair { north: :rest, south: :rest })
+  turn.women.north.jaw = women.north.jaw
+  turn.women.south.jaw = women.south.jaw
+  turn
+}

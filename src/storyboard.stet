@@ -2,7 +2,7 @@
 // the beats as they were played, and then a still ending in which any answer is finished.
 import ./bout { Beat, Bout, State, crossings, lead_changes }
 import ./canal { Bank, Vector }
-import ./manners { Act, Pair, Topic, is_polite, take_turn }
+import ./manners { Act, Pair, Topic, is_polite, turn_after_match }
 import ./small_talk
 
 pub const opening_frames = 2
@@ -135,7 +135,7 @@ fn ending(final_state: State) -> List<Beat> {
     invariant before == if beats.is_empty() { final_state } else { beats[beats.size - 1].after }
     invariant beats.is_empty() or beats[0].before == final_state
 
-    turn = take_turn(before.women, Pair { north: :rest, south: :rest })
+    turn = turn_after_match(before.women)
     after = State { ..before, women: turn.women }
     beats.push(Beat { before, acts: turn.acts, after })
     before = after
