@@ -25,6 +25,9 @@
 - Nobody may ask while either woman is answering. If both ask on the same beat, both answer.
 - Talking neither tires a jaw nor rests it.
 - A field drains toward the canal, and that's the current there.
+- A rope draws toward the edge of its woman's bank, though she's drawn standing back from it. So
+  her pull brings the ferry back out of her own field.
+- A current within 4 cm a beat of the ferry's own speed has no effect, since speeds are whole numbers.
 - An answer that the dock cuts short is finished afterward, with the ferry still and both jaws as
   the match left them.
 - The caption on a question stays up for the first line of the answer, so that it can be read. The

@@ -29,11 +29,12 @@ point the way of the current, and the wake is in the cloth of whoever was leadin
 ## What's proved
 For every canal and every pair, of the record that's kept of each match:
 - A match starts with the ferry still and the women equal, and nothing changes between beats.
-- On each beat, the ferry's new speed is what the two ropes add, on top of a speed between its own
-  and the water's, and it covers only what its speed allows. While it's in the canal, no rope
-  draws it toward the rival's bank. Reflecting the canal and swapping the ropes reflects the move,
-  so the water favors neither bank. The strength of the drag, the currents and the ropes is only
-  tested, as are the canal's size and the length of each answer.
+- On each beat, the ferry's speed eases part of the way toward the water's, by the same rule
+  everywhere, and the two ropes add to it. It covers the average of its old speed and its new one.
+- In the canal, no rope draws the ferry toward the rival's bank, and from the center line or beyond
+  a pull does draw it her way. No rope draws it deeper into a field. Reflecting the canal and
+  swapping the ropes reflects the move, so the water favors neither bank. The strength of the drag,
+  the currents and the ropes is only tested, as are the canal's size and the length of each answer.
 - A woman who is asking, answering or resting puts nothing on her rope. One who pulls puts on 4
   more than her jaw. A jaw starts at 12, loses 1 for a pull and gains 3 for a rest, within 0 to 12,
   and talking leaves it alone.

@@ -89,6 +89,15 @@ pub fn rope_force(bank: Bank, strength: Int, position: Vector) -> Vector {
     if bank is :north { result.across <= 0 } else { result.across >= 0 }
   }
 
+  // From the center line or beyond, it does draw the ferry her way.
+  claim if strength > 0 and position.side() != bank {
+    if bank is :north { result.across < 0 } else { result.across > 0 }
+  }
+
+  // It never draws the ferry deeper into a field.
+  claim if strength > 0 and position.across < -half_width { result.across >= 0 }
+  claim if strength > 0 and position.across > half_width { result.across <= 0 }
+
   gap = bank.sign * half_width - position.across
   Vector { along: strength * forward_gain, across: strength * sideways_gain * gap / half_width }
 }
@@ -99,21 +108,22 @@ pub fn Ferry.towed(self, canal: Canal, north_strength: Int, south_strength: Int)
   spec north_rope = rope_force(:north, north_strength, @position)
   spec south_rope = rope_force(:south, south_strength, @position)
 
-  // Take away what the ropes added, and the speed is between the ferry's own and the water's.
-  claim is_between(
+  // Take away what the ropes added, and the speed has eased from the ferry's own toward the
+  // water's.
+  claim has_eased(
     result.velocity.along - north_rope.along - south_rope.along,
     @velocity.along,
     water.along,
   )
-  claim is_between(
+  claim has_eased(
     result.velocity.across - north_rope.across - south_rope.across,
     @velocity.across,
     water.across,
   )
 
-  // It never jumps: it covers only what its speed allows.
-  claim is_between(result.position.along - @position.along, @velocity.along, result.velocity.along)
-  claim is_between(
+  // It never jumps: it covers the average of its old speed and its new one.
+  claim is_midway(result.position.along - @position.along, @velocity.along, result.velocity.along)
+  claim is_midway(
     result.position.across - @position.across,
     @velocity.across,
     result.velocity.across,
@@ -140,11 +150,42 @@ spec fn is_between(value: Int, one_end: Int, other_end: Int) -> Bool {
   one_end <= value <= other_end or other_end <= value <= one_end
 }
 
+spec fn is_midway(value: Int, one_end: Int, other_end: Int) -> Bool {
+  -1 <= (value - one_end) - (other_end - value) <= 1
+}
+
+// Some momentum always lasts, and the current always counts, unless it's lost in the rounding.
+spec fn has_eased(speed: Int, own: Int, water: Int) -> Bool {
+  is_between(speed, own, water)
+    and (speed != water or own == water)
+    and (speed != own or -5 < own - water < 5)
+}
+
 fn next_speed(speed: Int, current: Int, ropes: Int) -> Int {
   // Left alone, the ferry never gains speed that neither it nor the water had.
   claim if ropes == 0 { min(speed, current) <= result <= max(speed, current) }
 
   speed + (current - speed) / drag + ropes
+}
+
+// No place has a hold of its own on the ferry. Its new speed is what the ropes add, on top of what
+// any ferry would have that was adrift at the same speed in the same current, wherever that was.
+pub proof fn nothing_else_moves_it(
+  ferry: Ferry,
+  adrift: Ferry,
+  canal: Canal,
+  north: Int,
+  south: Int,
+) {
+  require ferry.velocity == adrift.velocity
+  require canal.current_at(ferry.position) == canal.current_at(adrift.position)
+
+  spec towed = ferry.towed(canal, north, south).velocity
+  spec drift = adrift.towed(canal, 0, 0).velocity
+  spec north_rope = rope_force(:north, north, ferry.position)
+  spec south_rope = rope_force(:south, south, ferry.position)
+  claim towed.along == drift.along + north_rope.along + south_rope.along
+  claim towed.across == drift.across + north_rope.across + south_rope.across
 }
 
 pub fn Vector.mirrored(self) -> Vector { Vector { along: @along, across: -@across } }
