@@ -38,8 +38,10 @@ For every canal and every pair, of the record that's kept of each match:
 - A woman who is asking, answering or resting puts nothing on her rope. One who pulls puts on 4
   more than her jaw. A jaw starts at 12, loses 1 for a pull and gains 3 for a rest, within 0 to 12,
   and talking leaves it alone.
-- A woman does as she wishes, unless she owes an answer, or her question would be a repeat or an
-  interruption. Nobody asks the same question twice in a match, and Akosua never asks one.
+- A woman sees the match from her own bank and does as her habit wishes, unless she owes an answer,
+  or her question would be a repeat or an interruption. Nobody asks the same question twice in a
+  match. Akosua never asks one, and Comfort asks only after your mother, at her first chance in the
+  last 15 m.
 - A woman who is asked says each line of her answer on the beats that follow. If the match ends
   first, she finishes it in the replay's frames.
 - A match is won by the woman on whose side the ferry docked, and is otherwise a draw. It's called
@@ -70,7 +72,7 @@ and indexes are checked at run time.
   the course out again from the drawn currents and poses.
 - **The printed report,** whose table is compared with where each ferry stopped.
 - **The words:** the small talk, the captions, and the verdict with its margin.
-- **The characters' habits,** and that each plays the same from either bank.
+- **The rest of the characters' habits,** and that each plays the same from either bank.
 
 Nothing checks what's only for looks, such as the artwork, a woman's lean and stride, and the swing
 of the hull. The picture has been looked at only in Chromium.

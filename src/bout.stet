@@ -2,7 +2,9 @@
 // score and the replay are both read from the record that this module keeps of it.
 import ./canal { Bank, Canal, Ferry, Vector, dock_distance, half_width }
 import ./contestants { Contestant, View }
-import ./manners { Act, Pair, Wish, Woman, is_polite, jaw_after, strength_on_rope, take_turn }
+import ./manners {
+  Act, Pair, Wish, Woman, is_granted, is_polite, jaw_after, strength_on_rope, take_turn,
+}
 
 // A match that's still going after this many beats is called off for the night.
 pub const dusk = 72
@@ -50,6 +52,18 @@ fn starting_state() -> State {
 pub fn play(canal: Canal, rivals: Pair<Contestant>) -> Bout {
   claim result.canal == canal and result.rivals == rivals
 
+  // On every beat, each woman does what her own habit wishes, unless manners forbid it.
+  claim every at, beat in result.beats {
+    every bank: Bank {
+      is_granted(
+        beat.before.women.on(bank),
+        beat.before.women.on(bank.opposite()),
+        rivals.on(bank).wish(beat.before.view_from(bank, canal, at)),
+        beat.acts.on(bank),
+      )
+    }
+  }
+
   // Akosua never asks a question, from either bank.
   claim every beat in result.beats {
     every bank: Bank {
@@ -93,6 +107,21 @@ fn play_beat(canal: Canal, before: State, wishes: Pair<Wish>) -> Beat {
 }
 
 fn State.view_from(self, bank: Bank, canal: Canal, beat: Size) -> View {
+  spec position = @ferry.position
+  spec current = canal.current_at(position).across
+  claim result.beat == beat and position.along + result.to_dock == dock_distance
+  claim if bank is :north {
+    result.me == @women.north
+      and result.rival == @women.south
+      and result.lead == -position.across
+      and result.cross_current == -current
+  } else {
+    result.me == @women.south
+      and result.rival == @women.north
+      and result.lead == position.across
+      and result.cross_current == current
+  }
+
   View {
     beat,
     me: @women.on(bank),

@@ -18,6 +18,15 @@ pub data View { beat: Size, me: Woman, rival: Woman, to_dock: Int, lead: Int, cr
 pub fn Contestant.wish(self, view: View) -> Wish {
   claim if self is :akosua { result is not :ask(_) }
 
+  // Comfort asks only after your mother, at her first chance in the last 15 m.
+  claim if self is :comfort {
+    if view.to_dock <= 1500 and view.me.may_ask(:mother, view.rival) {
+      result == :ask(:mother)
+    } else {
+      result is not :ask(_)
+    }
+  }
+
   question = @question(view)
   if question is some(topic) { return :ask(topic) }
   if @wants_rest(view) { :rest } else { :pull }

@@ -129,7 +129,7 @@ pub spec fn jaw_after(jaw: Int, act: Act) -> Int {
 }
 
 // Says that a woman got her wish, unless manners forbade it.
-spec fn is_granted(woman: Woman, rival: Woman, wish: Wish, act: Act) -> Bool {
+pub spec fn is_granted(woman: Woman, rival: Woman, wish: Wish, act: Act) -> Bool {
   if woman.owes is not none { return act is :answer(_) }
   match wish {
     :pull => act is :pull
