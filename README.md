@@ -56,9 +56,10 @@ Of the tournament:
 
 Of the frames that the replay is drawn from:
 - They hold the match's beats unchanged and in order, with true counts of beats and of changes of
-  lead. In those before and after, the ferry is still and nobody pulls or asks.
-- The pose that's chosen for a woman has a taut rope just when she pulls. Only the winner's is a
-  flex, and only after the match.
+  lead. In those before and after, the ferry is still, no jaw changes, and nobody pulls, asks or
+  gives an answer that she doesn't owe.
+- The pose that's chosen for a woman has a taut rope just when she pulls, and a dropped one whenever
+  she talks. Only the winner's is a flex, and only after the match.
 
 The proofs stop at those records, rows, frames and poses. They're about calls that return: overflow
 and indexes are checked at run time.

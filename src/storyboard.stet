@@ -37,6 +37,9 @@ pub fn frames(bout: Bout) -> List<Frame> {
     every asker: Bank { gets_her_answer(result.map(frame => frame.beat), i, asker) }
   }
 
+  // Manners hold in every frame, so nobody gives an answer that she doesn't owe.
+  claim every frame in result { is_mannerly(frame.beat) }
+
   beats = with_opening_and_ending(bout)
   talk = talk_captions(bout, beats)
   var frames = List<Frame>(), ferry = "The ferry is ready."

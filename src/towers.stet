@@ -33,6 +33,11 @@ fn poses_of(bout: Bout, bank: Bank, frames: [Frame]) -> List<Pose> {
     (result[i].grip is :taut) == (frames[i].beat.acts.on(bank) is :pull)
   }
 
+  // Nobody talks with the rope in her teeth.
+  claim every i in 0..frames.size {
+    if frames[i].beat.acts.on(bank) is :ask(_) | :answer(_) { result[i].grip is :dropped }
+  }
+
   // Only the winner flexes, once the match is over and she has finished any answer.
   claim every i in 0..frames.size {
     (result[i] is :flexing)
