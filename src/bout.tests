@@ -104,6 +104,41 @@ test "Zainab asks only when she's behind, Philomena late, and Yaa with the curre
   }
 }
 
+test "a woman asks whenever her habit calls for it and manners allow" (
+  canal: Canal,
+  rival: Contestant,
+) {
+  woman = each(Contestant.bisi, :ngozi, :fatou, :zainab, :philomena, :yaa)
+  for number, beat in play(canal, Pair { north: rival, south: woman }).beats {
+    (women, position) = (beat.before.women, beat.before.ferry.position)
+    allowed = Topic.all.filter(topic => women.south.may_ask(topic, women.north))
+    is_due = allowed.any(topic => match woman {
+      :ngozi => women.north.asked.has(topic)
+      :fatou => (number + 1) % 12 == 0
+      :zainab => position.across < -120
+      :philomena => position.along >= 9000 and topic != :mother
+      :yaa => position.along > 6000 and canal.current_at(position).across > 40
+      else => true
+    })
+
+    expect (beat.acts.south is :ask(_)) == is_due
+  }
+}
+
+test "Fatou rests by the clock, and Philomena stays fresh until the last 30 m" (canal: Canal) {
+  for number, beat in play(canal, Pair { north: :fatou, south: :philomena }).beats {
+    if not beat.acts.north.is_talk() {
+      expect (beat.acts.north is :rest) == ((number + 1) % 3 == 0)
+    }
+
+    if beat.before.ferry.position.along < 9000 {
+      expect beat.before.women.south.jaw >= 10
+    } else {
+      expect beat.acts.south is not :rest
+    }
+  }
+}
+
 test "swapping banks on a reflected canal reflects the whole match" (
   canal: Canal,
   first: Contestant,
