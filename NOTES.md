@@ -1,6 +1,10 @@
 # Notes
 
 ## Open questions
+- **Has the ferry docked where it first touches the slipway, or where it stops?** Here the last beat
+  is played out, the ferry stops dead up to about 4 m past the line, and that spot is scored. So it
+  can touch one woman's half and be won by the other, as on canal 0. Scoring the first touch would
+  change the result of about 1 match in 9, and of about a third of those that are featured now.
 - **How does the woman who never speaks answer?** Manners oblige her like anyone else. Here she
   never asks, and she lets go and answers in mime, which takes just as long.
 - **What does a field do to a match?** Nothing but ropes, current and momentum may move the ferry,

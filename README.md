@@ -20,8 +20,9 @@ On each beat a woman pulls, rests or asks. Pulling tires her jaw, a tired jaw pu
 resting restores it. She may ask once each about the weather, the roof and the mother. Asking costs
 her one beat, and the answer costs her rival two, three or four.
 
-The half of the slipway that the ferry's towing post reaches decides the match. A win is worth 2
-points. If it arrives dead center or in a field, each woman gets 1.
+The ferry stops at the end of the beat on which it reaches the slipway, and the half that its towing
+post is then on decides the match. A win is worth 2 points. If it stops dead center or in a field,
+each woman gets 1.
 
 In the replay, each woman's card shows her jaw and the questions that she has left. The ripples
 point the way of the current, and the wake is in the cloth of whoever was leading.
@@ -72,7 +73,8 @@ and indexes are checked at run time.
 - **The built command.** test/watch.py, which needs Python 3, referees the saved picture: it works
   the course out again from the drawn currents and poses.
 - **The printed report,** whose table is compared with where each ferry stopped.
-- **The words:** the small talk, the captions, and the verdict with its margin.
+- **The words:** the small talk, the verdict with its margin, and that each caption is true in every
+  frame that shows it.
 - **The rest of the characters' habits,** and that each plays the same from either bank.
 
 Nothing checks what's only for looks, such as the artwork, a woman's lean and stride, and the swing

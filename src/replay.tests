@@ -62,6 +62,14 @@ test "the ferry docks on the half that has the winner's cloth and name" {
   screen(each(samples())).expect_dock()
 }
 
+test "a ferry that slides across the slipway has docked on the half where it stops" {
+  screening = screen(play(Canal.from_seed(0), Pair { north: :bisi, south: :comfort }))
+  arrival = course.positions(screening.frames).first_where(post => post.x >= course.pixels(12_000))
+    else panic("it reaches the slipway")
+  expect arrival.y < 0.0 and screening.bout.outcome() == :docked(:south)
+  screening.expect_dock()
+}
+
 // test/watch.py checks which way each reach's ripples point.
 fn Screening.expect_canal(self) {
   for reach in 0..8 {
