@@ -77,8 +77,7 @@ and indexes are checked at run time.
   frame that shows it.
 - **The rest of the characters' habits,** and that each plays the same from either bank.
 
-Nothing checks what's only for looks, such as the artwork, a woman's lean and stride, and the swing
-of the hull. The picture has been looked at only in Chromium.
+Nothing checks the artwork itself. The picture has been looked at only in Chromium.
 
 ## The code
 In src/, the game is `canal`, `manners`, `contestants`, `bout` and `tournament`. `small_talk` and

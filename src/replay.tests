@@ -171,6 +171,37 @@ test "each woman is on her own bank, does her own acts and says her own words" {
   screen(each(samples())).expect_woman(each(Bank.all))
 }
 
+// The angles of everything that turns in a group, in degrees clockwise.
+fn Screening.turns(self, name: Str) -> List<List<F64>> {
+  find(@shapes, name, "animateTransform").filter_map(shape => {
+    track = shape.attribute("values")
+    if shape.attribute("type") == "rotate" { track.split(';').map(viewer.number) } else { none }
+  })
+}
+
+test "a woman leans back just when she pulls, and walks just while the match is on" {
+  screening = screen(each(samples()))
+  for bank in Bank.all {
+    [leans, front_leg, back_leg] =
+      screening.turns("{bank}") else panic("she has a body and two legs")
+    for at, frame in screening.frames {
+      expect (leans[at] > 10.0) == (frame.beat.acts.on(bank) is :pull)
+      expect (front_leg[4 * at + 1] != 0.0) == (2 <= at < 2 + screening.bout.beats.size)
+      expect back_leg[4 * at + 1] == -front_leg[4 * at + 1]
+    }
+  }
+}
+
+test "the bow swings the way that the ferry is drifting" {
+  screening = screen(each(samples()))
+  [headings] = screening.turns("ferry") else panic("only the hull turns")
+  for at, frame in screening.frames {
+    drift = frame.beat.after.ferry.position.across - frame.beat.before.ferry.position.across
+    heading = headings[4 * at + 2]
+    expect (heading > 0.0, heading < 0.0) == (drift > 0, drift < 0) and heading.abs() < 60.0
+  }
+}
+
 // A rope is a curve, such as "M0 0Q5 5 10 0", with four samples in each frame.
 fn Screening.expect_ropes(self, bank: Bank) {
   posts = @posts()
