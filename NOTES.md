@@ -38,3 +38,4 @@
   caption on the ferry is about where it was when the last beat ended.
 - A match that reaches 72 beats is a draw. These eight haven't been seen to take more than 49.
 - The same seed always gives the same tournament, and the picture replaces any file of its name.
+- `--out` refuses a pipe or standard output, where the report goes.

@@ -108,8 +108,7 @@ pub fn Ferry.towed(self, canal: Canal, north_strength: Int, south_strength: Int)
   spec north_rope = rope_force(:north, north_strength, @position)
   spec south_rope = rope_force(:south, south_strength, @position)
 
-  // Take away what the ropes added, and the speed has eased from the ferry's own toward the
-  // water's.
+  // Apart from what the ropes added, the speed has eased from the ferry's own toward the water's.
   claim has_eased(
     result.velocity.along - north_rope.along - south_rope.along,
     @velocity.along,

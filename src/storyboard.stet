@@ -205,8 +205,7 @@ fn inquiry(asker: Str, topic: Topic, rival: Str) -> Text {
   }
 }
 
-// What the ferry did on the last of the beats played, if it's worth a remark. Setting off always
-// is.
+// What the ferry did on the last beat played, if it's worth a remark. Setting off always is.
 fn ferry_news(bout: Bout, played: Size, lead_changes: Int) -> Text? {
   beat = bout.beats[played - 1]
   from = beat.before.ferry.position
