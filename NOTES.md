@@ -1,24 +1,25 @@
 # Notes
 
 ## Open questions
-- **Has the ferry docked where it first touches the slipway, or where it stops?** Here the last beat
-  is played out, the ferry stops dead up to about 4 m past the line, and that spot is scored. So it
-  can touch one woman's half and be won by the other, as on canal 0. Scoring the first touch would
-  change the result of about 1 match in 9, and of about a third of those that are featured now.
-- **How does the woman who never speaks answer?** Manners oblige her like anyone else. Here she
-  never asks, and she lets go and answers in mime, which takes just as long.
-- **What does a field do to a match?** Nothing but ropes, current and momentum may move the ferry,
-  so a bank can't stop it. Here the fields are flooded, and the match goes on in them.
+None.
 
 ## What must always hold
 1. The ferry answers only to ropes, current and its own momentum.
 2. Nobody ever pulls while talking.
-3. A woman who is asked a question lets go and answers it in full.
+3. A woman who is asked a question lets go and answers it in full. Akosua answers in mime.
 4. Questions are few: nobody asks the same one twice in a match.
-5. Every pair plays from both banks, and neither bank is favored by the rules.
-6. The points go to the woman on whose side the ferry docked.
-7. The replay shows exactly the match that was scored, and no match had more changes of lead.
+5. Every pair of entrants plays from both banks, and neither bank is favored by the rules.
+6. The points go to the woman on whose side the ferry docked. That's where it stops, and not where
+   it first touches the slipway.
+7. The replay shows exactly the match that was scored, and no match had more changes of lead. If a
+   woman is followed, it's one of hers, and none of hers had more.
 8. A caption is true in every frame that shows it.
+9. A guest has no advantage. Every rule of the game binds her, and one whose lines spell out another
+   woman's habit plays exactly as that woman does, from either bank.
+10. Entering a guest never changes a match between two others.
+11. Following a woman changes no score, and her results are the matches that were scored.
+12. A run that's refused for its guests or for the name to follow prints no report, and leaves the
+    picture alone.
 
 ## Other rules
 - A woman leads when a beat ends with the ferry on her side of the center line, even in her field.
@@ -28,7 +29,8 @@
 - Women with equal points share a place.
 - Nobody may ask while either woman is answering. If both ask on the same beat, both answer.
 - Talking neither tires a jaw nor rests it.
-- A field drains toward the canal, and that's the current there.
+- The fields are flooded, and play goes on in them. A field drains toward the canal, and that's the
+  current there.
 - A rope draws toward the edge of its woman's bank, though she's drawn standing back from it. So
   her pull brings the ferry back out of her own field.
 - A current within 4 cm a beat of the ferry's own speed has no effect, since speeds are whole numbers.
@@ -36,6 +38,24 @@
   the match left them.
 - The caption on a question stays up for the first line of the answer, so that it can be read. The
   caption on the ferry is about where it was when the last beat ended.
-- A match that reaches 72 beats is a draw. These eight haven't been seen to take more than 49.
-- The same seed always gives the same tournament, and the picture replaces any file of its name.
+- A match that reaches 72 beats is a draw. The eight haven't been seen to take more than 49. A
+  ferry that nobody pulls is shown drifting backward until then.
+- The same seed and guests always give the same tournament. The picture replaces any file of its
+  name, unless that's the guests' file, which exits with 2.
 - `--out` refuses a pipe or standard output, where the report goes.
+
+## Other rules about guests
+- Guests are entered after the eight, in the file's order. That's the order of play, of tied rows
+  and of a followed woman's results.
+- A guest's cloth, portrait and answers go by her place in the file. The gists of her answers are
+  "Rain is possible.", "The roof is holding." and "Her mother is well."
+- A character is what a reader sees as one, so a letter and its accents count once. A printable one
+  is a letter, mark, number, punctuation mark, symbol or plain space.
+- Names that differ in case are different names. Two ways of encoding the same accented letters
+  aren't, so only one can be entered. `--follow` takes the name just as the file has it.
+- The file is UTF-8, and may have a byte-order mark and CR LF. Other bytes make a bad line, except
+  in a comment.
+- Tabs count as spaces at the ends of a line and between the words of a rule, where there may be
+  several. `guest NAME, who HABIT` has single spaces. A `#` later in a line doesn't start a comment.
+- A test's number may have a sign, and any number of digits.
+- In the picture, words that might overrun their place are squeezed, and never cut.
