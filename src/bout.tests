@@ -1,3 +1,4 @@
+import ./contestants { the_eight }
 import ./manners { Topic }
 
 const calm = Canal { cross_currents: [0; 8] }
@@ -58,7 +59,7 @@ test "a change of lead is a crossing from one side to the other" {
 }
 
 test "a woman who meets her double on calm water docks dead center" {
-  woman = each(Contestant.all)
+  woman = each(the_eight)
   expect play_calm(woman, woman).outcome() == :dead_center
 }
 

@@ -1,6 +1,6 @@
 // The wax prints: a palette, and a cloth for each woman.
 import markup
-import ./contestants { Contestant }
+import ./contestants { Contestant, Seat }
 
 pub const ink: Str = "#1c1240"
 pub const cream: Str = "#fff4d8"
@@ -13,6 +13,10 @@ pub const cobalt: Str = "#1557e0"
 pub const turquoise: Str = "#12c4c0"
 pub const green: Str = "#0f8a4a"
 pub const lime: Str = "#b5dd2b"
+const white: Str = "#ffffff"
+const kola: Str = "#7d1f1f"
+const rose: Str = "#ffa3c7"
+const sky: Str = "#8fcfff"
 
 pub data Dyes { ground: Str, figure: Str, accent: Str }
 
@@ -26,6 +30,12 @@ pub fn dyes(wearer: Contestant) -> Dyes {
     :zainab => (saffron, cream, cobalt)
     :philomena => (violet, lime, orange)
     :yaa => (lime, magenta, cream)
+    :guest(guest) => match guest.seat {
+      :first => (white, red, cobalt)
+      :second => (kola, saffron, turquoise)
+      :third => (rose, green, cream)
+      :fourth => (sky, orange, violet)
+    }
   }
 
   Dyes { ground, figure, accent }
@@ -81,19 +91,47 @@ fn motif(wearer: Contestant) -> Html {
       <path d='M-2-5Q2 0-2 5M3-7Q8 0 3 7' fill='none' stroke='{accent}' stroke-width='2'/>
       <circle cx='11' cy='-1' r='2.2' fill='{accent}'/>
       """
+    :guest(guest) => guest_motif(guest.seat, figure, accent)
   }
 }
 
-// Defines `#motif-NAME`, and `#cloth-NAME`, which repeats it in staggered rows.
+fn guest_motif(seat: Seat, figure: Str, accent: Str) -> Html {
+  match seat {
+    // An umbrella
+    :first => """
+      <path d='M0 0V12a3.5 3.5 0 0 1-7 0' fill='none' stroke-width='2.4'/>
+      <path d='M-17 2A17 17 0 0 1 17 2Q11-2 6 2Q0-2-6 2Q-11-2-17 2Z' fill='{figure}'/>
+      <path d='M-6 2Q-6-10 0-15Q6-10 6 2Q0-2-6 2Z' fill='{accent}'/>
+      """
+    // The key to the spare room
+    :second => """
+      <path d='M-4-3H17V9H13V3H10V8H6V3H-4Z' fill='{figure}'/>
+      <circle cx='-8' r='9.5' fill='{figure}'/><circle cx='-8' r='4' fill='{accent}'/>
+      """
+    // A roof that's holding
+    :third => """
+      <path d='M-11-1H11V14H-11Z' fill='{accent}'/><path d='M-17 1L0-16L17 1Z' fill='{figure}'/>
+      <path d='M-3 14V5H3V14Z' fill='{figure}'/>
+      """
+    // A bird, passing through
+    :fourth => """
+      <path d='M11-9L17-5L11-3ZM-3 10V16M3 10V16' fill='{accent}'/>
+      <path d='M-17-5L-1-2Q-1-13 7-12Q14-11 12-2Q11 11-1 11Q-12 10-17-5Z' fill='{figure}'/>
+      <path d='M-9 1Q-2-1 5 2Q-2 11-9 1Z' fill='{accent}'/><circle cx='7' cy='-7' r='1' fill='{ink}'/>
+      """
+  }
+}
+
+// Defines `#motif-ID`, and `#cloth-ID`, which repeats it in staggered rows.
 pub fn definitions(wearer: Contestant) -> Html {
   Dyes { ground, accent, .. } = dyes(wearer)
   """
-    <g id='motif-{wearer}' stroke='{ink}' stroke-width='1.5'>{motif(wearer)}</g>
-    <pattern id='cloth-{wearer}' width='64' height='64' patternUnits='userSpaceOnUse'
+    <g id='motif-{wearer.id()}' stroke='{ink}' stroke-width='1.5'>{motif(wearer)}</g>
+    <pattern id='cloth-{wearer.id()}' width='64' height='64' patternUnits='userSpaceOnUse'
       patternTransform='scale(.6)'><rect width='64' height='64' fill='{ground}'/>
-    <use href='#motif-{wearer}' x='32' y='32'/><use href='#motif-{wearer}'/>
-    <use href='#motif-{wearer}' x='64'/><use href='#motif-{wearer}' y='64'/>
-    <use href='#motif-{wearer}' x='64' y='64'/>
+    <use href='#motif-{wearer.id()}' x='32' y='32'/><use href='#motif-{wearer.id()}'/>
+    <use href='#motif-{wearer.id()}' x='64'/><use href='#motif-{wearer.id()}' y='64'/>
+    <use href='#motif-{wearer.id()}' x='64' y='64'/>
     <path d='M32 0h.1M0 32h.1M64 32h.1M32 64h.1' stroke='{accent}' stroke-width='8'/></pattern>
     """
 }

@@ -1,16 +1,59 @@
-// The eight strongwomen, each with one simple habit.
+// The eight strongwomen and their guests, each with one simple habit.
 import ./manners { Topic, Wish, Woman, fresh_jaw }
+import ./tactics { Rule }
 
-pub table Contestant | title: Str  | habit: Str {
-  akosua             | "Akosua"    | "never speaks"
-  comfort            | "Comfort"   | "asks after your mother at the dock"
-  bisi               | "Bisi"      | "asks everything at once"
-  ngozi              | "Ngozi"     | "returns every question"
-  fatou              | "Fatou"     | "does everything on schedule"
-  zainab             | "Zainab"    | "turns sociable when losing"
-  philomena          | "Philomena" | "saves herself for later"
-  yaa                | "Yaa"       | "asks when the current is hers"
+// A guest's place in the order of entry, which gives her a cloth, a face and her answers.
+pub table Seat | id: Literal {
+  first        | "first-guest"
+  second       | "second-guest"
+  third        | "third-guest"
+  fourth       | "fourth-guest"
 }
+
+pub data Guest { seat: Seat, name: Text, habit: Text, rules: List<Rule> = [] }
+
+pub type Contestant =
+  | akosua
+  | comfort
+  | bisi
+  | ngozi
+  | fatou
+  | zainab
+  | philomena
+  | yaa
+  | guest(Frozen<Guest>)  // Every match of hers shares her rules, which may be many.
+
+pub const the_eight: List<Contestant> = [
+  :akosua,
+  :comfort,
+  :bisi,
+  :ngozi,
+  :fatou,
+  :zainab,
+  :philomena,
+  :yaa,
+]
+
+fn Contestant.billing(self) -> (Literal, Str, Str) {
+  match self {
+    :akosua => ("akosua", "Akosua", "never speaks")
+    :comfort => ("comfort", "Comfort", "asks after your mother at the dock")
+    :bisi => ("bisi", "Bisi", "asks everything at once")
+    :ngozi => ("ngozi", "Ngozi", "returns every question")
+    :fatou => ("fatou", "Fatou", "does everything on schedule")
+    :zainab => ("zainab", "Zainab", "turns sociable when losing")
+    :philomena => ("philomena", "Philomena", "saves herself for later")
+    :yaa => ("yaa", "Yaa", "asks when the current is hers")
+    :guest(guest) => (guest.seat.id, guest.name, guest.habit)
+  }
+}
+
+// What the picture's markup calls her. A guest's name could be anything, so it has no part in this.
+pub fn Contestant.id(self) -> Literal { @billing().0 }
+
+pub fn Contestant.title(self) -> Str { @billing().1 }
+
+pub fn Contestant.habit(self) -> Str { @billing().2 }
 
 // What a contestant can see. It's the same from either bank: a positive number is in her favor.
 pub data View { beat: Size, me: Woman, rival: Woman, to_dock: Int, lead: Int, cross_current: Int }
@@ -26,6 +69,8 @@ pub fn Contestant.wish(self, view: View) -> Wish {
       result is not :ask(_)
     }
   }
+
+  if self is :guest(guest) { return tactics.wish(guest.rules, view) }
 
   question = @question(view)
   if question is some(topic) { return :ask(topic) }
@@ -44,7 +89,7 @@ fn Contestant.question(self, view: View) -> Topic? {
     :zainab if view.lead < -120 => view.first_allowed(shortest_first)
     :philomena if view.to_dock <= 3000 => view.first_allowed([:roof, :weather])
     :yaa if view.to_dock < 6000 and view.cross_current > 40 => view.first_allowed(longest_first)
-    :akosua | :comfort | :fatou | :zainab | :philomena | :yaa => none
+    :akosua | :comfort | :fatou | :zainab | :philomena | :yaa | :guest(_) => none
   }
 }
 
@@ -55,6 +100,7 @@ fn Contestant.wants_rest(self, view: View) -> Bool {
     :philomena => view.to_dock > 3000 and view.me.jaw < fresh_jaw - 1
     :akosua => view.me.jaw <= 7 and not is_final_haul
     :comfort | :bisi | :ngozi | :zainab | :yaa => view.me.jaw <= 5 and not is_final_haul
+    :guest(_) => false
   }
 }
 

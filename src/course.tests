@@ -1,12 +1,9 @@
 import ./bout { play }
 import ./canal { Canal }
-import ./contestants { Contestant }
-import ./manners { Pair }
+import ./contestants { Contestant, Pairing }
 
-test "each frame starts and ends where the record has the ferry" (
-  canal: Canal,
-  rivals: Pair<Contestant>,
-) {
+test "each frame starts and ends where the record has the ferry" (canal: Canal, pairing: Pairing) {
+  rivals = pairing.rivals()
   frames = storyboard.frames(play(canal, rivals))
   points = positions(frames)
   expect points.size == frames.size * 4 + 1
@@ -18,8 +15,9 @@ test "each frame starts and ends where the record has the ferry" (
 
 test "within a beat, the ferry's speed changes evenly from one recorded speed to the next" (
   canal: Canal,
-  rivals: Pair<Contestant>,
+  pairing: Pairing,
 ) {
+  rivals = pairing.rivals()
   played = play(canal, rivals)
   points = positions(storyboard.frames(played))
   for number, beat in played.beats {

@@ -1,6 +1,6 @@
 // How a strongwoman is drawn. She faces left, toward the ferry, with her feet at the origin.
 import markup
-import ./cloth { cream, ink, saffron }
+import ./cloth { Dyes, cream, ink, saffron }
 import ./contestants { Contestant }
 import ./motion { Point }
 
@@ -30,6 +30,35 @@ table skin(woman: Contestant) -> Str {
   :comfort or :yaa     => "#a56539"
   :bisi or :zainab     => "#b87846"
   :ngozi or :philomena => "#9a5c35"
+  :guest(_)            => "#ad6e40"
+}
+
+// Each guest has something about her face that nobody else has.
+fn adornment(woman: Contestant) -> Html {
+  :guest(guest) = woman else return ""
+  Dyes { figure, accent, .. } = cloth.dyes(woman)
+  match guest.seat {
+    // Spectacles
+    :first => """
+      <g fill='none' stroke='{cream}' stroke-width='2'><circle cx='-13' r='5.5'/>
+      <circle cx='1' r='5.5'/><path d='M-7.5-1h3M6.5-1L18-2'/></g>
+      """
+    // Beads
+    :second => """
+      <g stroke='{ink}' stroke-width='1.5' fill='{accent}'><circle cx='-12' cy='20' r='3.5'/>
+      <circle cx='-5' cy='22.5' r='3.5' fill='{figure}'/><circle cx='2' cy='23' r='3.5'/>
+      <circle cx='9' cy='21' r='3.5' fill='{figure}'/></g>
+      """
+    // A flower behind her ear
+    :third => """
+      <g stroke='{ink}' stroke-width='1.5' fill='{accent}'><circle cx='20' cy='-10' r='4.5'/>
+      <circle cx='26' cy='-4' r='4.5'/><circle cx='20' cy='2' r='4.5'/><circle cx='14' cy='-4' r='4.5'/>
+      <circle cx='20' cy='-4' r='3' fill='{figure}'/></g>
+      """
+    // Chalk on her cheeks
+    :fourth =>
+      "<path d='M2 5h.1M6.5 5h.1M11 4h.1M-16 5h.1M-12 6h.1' stroke='{cream}' stroke-width='3.2'/>"
+  }
 }
 
 // A head and its wrap, centered on the face. The mouth is left to the caller.
@@ -38,10 +67,10 @@ fn head(woman: Contestant) -> Html {
     <g stroke='{ink}' stroke-width='2.5'>
     <path d='M8-20Q10-52 32-48Q30-38 24-32Q40-36 42-20Q30-12 14-12Z' fill='{cloth.dyes(woman).accent}'/>
     <circle r='20' fill='{skin(woman)}'/>
-    <path d='M-20-9Q-34-30-14-41Q14-50 25-26Q28-10 20 1Q4-15-20-9Z' fill='url(#cloth-{woman})'/>
+    <path d='M-20-9Q-34-30-14-41Q14-50 25-26Q28-10 20 1Q4-15-20-9Z' fill='url(#cloth-{woman.id()})'/>
     <circle cx='16' cy='12' r='5' fill='none' stroke='{saffron}' stroke-width='3'/>
     <path d='M-16-2h7M-2-2h8M-6 1l-2 4h3' fill='none' stroke-width='1.7'/></g>
-    <path d='M-13 0h.1M1 0h.1' stroke='{ink}' stroke-width='4'/>
+    <path d='M-13 0h.1M1 0h.1' stroke='{ink}' stroke-width='4'/>{adornment(woman)}
     """
 }
 
@@ -114,7 +143,7 @@ pub fn animated(woman: Contestant, poses: [Pose], is_walking: [Bool]) -> Html {
 
   motion.tilting(poses.map(pose => pose.lean), """
     {leg(woman, -12, swings)}{leg(woman, 14, swings.map(swing => -swing))}
-    <g stroke='{ink}' stroke-width='2.5' fill='url(#cloth-{woman})'>
+    <g stroke='{ink}' stroke-width='2.5' fill='url(#cloth-{woman.id()})'>
     <path d='M-21-54H21Q34-40 33-21Q0-12-33-21Q-34-40-21-54Z'/>
     <path d='M-21-54Q-33-72-27-88Q0-95 27-88Q33-72 21-54Z'/>
     <rect x='-24' y='-58' width='48' height='9' rx='4' fill='{cloth.dyes(woman).accent}'/></g>

@@ -37,10 +37,10 @@ fn row(standing: Standing) -> Html {
   """
     <path d='M14 0H362' stroke='{ink}' stroke-width='2' stroke-dasharray='0 6'/>
     <g transform='translate(42 54)'>{figures.portrait(woman)}</g>
-    <text x='94' y='27' font-size='23'>{standing.place}. {woman.title}</text>
-    <text x='94' y='45' font-size='15' font-style='italic' font-weight='normal'>{woman.habit}</text>
+    <text x='94' y='27' font-size='23'>{standing.place}. {woman.title()}</text>
+    <text x='94' y='45' font-size='15' font-style='italic' font-weight='normal'>{woman.habit()}</text>
     <text x='360' y='31' font-size='28' text-anchor='end' fill='{red}'>{points}</text>
     <g transform='translate(94 64)'><rect y='-12' width='{width}' height='25' rx='3'
-      fill='url(#cloth-{woman})' stroke='{ink}' stroke-width='2'>{unroll}</rect></g>
+      fill='url(#cloth-{woman.id()})' stroke='{ink}' stroke-width='2'>{unroll}</rect></g>
     """
 }

@@ -16,11 +16,11 @@ fn expect_rows(standings: [Standing]) {
     (woman, points) = (standing.contestant, standing.points())
     shown = row_shown(shapes, at)
     expect texts(find(shown, "standing", "text"), 0)
-      == ["{standing.place}. {woman.title}", "{woman.habit}", "{points}"]
+      == ["{standing.place}. {woman.title()}", "{woman.habit()}", "{points}"]
 
     // Her headwrap and her length of cloth are both her own.
     fills = shown.map(shape => shape.attribute("fill")).filter(fill => fill.starts_with("url("))
-    expect fills == ["url(#cloth-{woman})", "url(#cloth-{woman})"]
+    expect fills == ["url(#cloth-{woman.id()})", "url(#cloth-{woman.id()})"]
 
     length = only(find(shown, "standing", "rect"))
     expect length.number("width") == F64(9 * points)

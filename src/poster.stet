@@ -1,7 +1,7 @@
 // The whole picture, as an SVG file.
 import markup
 import ./cloth { cream, ink, saffron }
-import ./contestants { Contestant }
+import ./contestants { Contestant, the_eight }
 import ./leaderboard
 import ./replay
 import ./tournament { Tournament }
@@ -12,7 +12,7 @@ pub fn svg(tournament: Tournament, seed: Int) -> Text {
       font-family='Georgia, Liberation Serif, Times New Roman, serif' stroke-linecap='round'
       stroke-linejoin='round'>
     <title>Manners of Ferry Towing</title>
-    <defs>{cloth.backcloth()}{Contestant.all.map(cloth.definitions)}</defs>
+    <defs>{cloth.backcloth()}{the_eight.map(cloth.definitions)}</defs>
     <rect width='1600' height='920' fill='url(#backcloth)'/>
     <rect x='370' y='22' width='860' height='84' rx='42' stroke='{cream}' stroke-width='5'/>
     <text x='800' y='71' font-size='48' text-anchor='middle' fill='{saffron}'>Manners of Ferry Towing</text>

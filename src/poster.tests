@@ -1,6 +1,7 @@
 // These read the animation back out of the SVG, and compare it with the tournament's record.
 import ./bout { Bout }
 import ./canal { Bank, Canal }
+import ./contestants { Pairing }
 import ./manners { Act, Pair }
 
 fn after(text: Str, mark: Str) -> Str {
@@ -58,7 +59,8 @@ fn keeps_ferry_in_view(played: Bout) -> Bool {
   every i in 0..offsets[0].size { (offsets[0][i] + offsets[1][i]).abs() <= 1250 }
 }
 
-test "the ferry never leaves the picture" (canal: Canal, rivals: Pair<Contestant>) {
+test "the ferry never leaves the picture" (canal: Canal, pairing: Pairing) {
+  rivals = pairing.rivals()
   expect keeps_ferry_in_view(bout.play(canal, rivals))
 }
 

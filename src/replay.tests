@@ -1,7 +1,7 @@
 // These watch the replay through the viewer, and compare what's seen with the match's record.
 import ./bout { play, samples }
 import ./canal { Canal, Vector }
-import ./contestants { Contestant }
+import ./contestants { Contestant, Pairing, the_eight, the_twelve }
 import ./manners { Pair }
 import ./small_talk
 import ./storyboard { Frame }
@@ -42,7 +42,7 @@ fn Screening.expect_dock(self) {
   last = @frames.size - 1
   for bank in Bank.all {
     woman = @bout.rivals.on(bank)
-    half = only(@landscape_filled_with("cloth-{woman}"))
+    half = only(@landscape_filled_with("cloth-{woman.id()}"))
     if @winning_bank() is some(side) { expect half.covers(@posts()[last], last) == (side == bank) }
 
     // Her half begins at the finish, and goes from the center line to her bank.
@@ -53,7 +53,7 @@ fn Screening.expect_dock(self) {
       }
     }
 
-    name = only(find(@shapes, "landscape", "text").filter(shape => shape.text == woman.title))
+    name = only(find(@shapes, "landscape", "text").filter(shape => shape.text == woman.title()))
     expect half.covers(Place { ..name.origins[last], x: half.origins[last].x }, last)
   }
 }
@@ -120,8 +120,8 @@ test "the ripples slide the way that they point, as fast as the current" {
 test "the six who aren't playing watch" {
   screening = screen(each(samples()))
   clothes = find(screening.shapes, "landscape", "path").map(shape => shape.attribute("fill"))
-  for woman in Contestant.all {
-    expect clothes.has("url(#cloth-{woman})")
+  for woman in the_eight {
+    expect clothes.has("url(#cloth-{woman.id()})")
       == Bank.all.all(bank => screening.bout.rivals.on(bank) != woman)
   }
 }
@@ -135,7 +135,7 @@ fn Screening.expect_woman(self, bank: Bank) {
   woman = @bout.rivals.on(bank)
   parts = find(@shapes, "{bank}", "path")
   clothes = parts.filter(part => part.attribute("fill").starts_with("url(#cloth-"))
-  expect clothes.all(part => part.attribute("fill") == "url(#cloth-{woman})")
+  expect clothes.all(part => part.attribute("fill") == "url(#cloth-{woman.id()})")
 
   edge = @spot(Vector { across: bank.sign * 600 }, 0)
   expect (clothes[0].origins[0].y - edge.y) * F64(bank.sign) > 0.0
@@ -235,9 +235,9 @@ fn Screening.expect_card(self, bank: Bank) {
   woman = @bout.rivals.on(bank)
   card = "{bank}-card"
   name = only(find(@shapes, card, "text").filter(shape => shape.is_in("name")))
-  expect name.text == woman.title
+  expect name.text == woman.title()
   expect (name.origins[0].y - @posts()[0].y) * F64(bank.sign) > 0.0
-  expect only(find(@shapes, card, "use")).attribute("href") == "#motif-{woman}"
+  expect only(find(@shapes, card, "use")).attribute("href") == "#motif-{woman.id()}"
   expect only(find(@shapes, card, "circle")).attribute("fill") == cloth.dyes(woman).ground
 
   teeth = find(@shapes, card, "rect").filter(shape => shape.attribute("fill") == "#fff")
@@ -275,15 +275,17 @@ test "each frame shows its own captions and counts, and no others" {
   screen(each(samples())).expect_captions()
 }
 
-// The women whose cloth is in the design that a `use` element names.
-fn Screening.wearers(self, scallop: Shape) -> List<Contestant> {
+// The ids of the women whose cloth is in the design that a `use` element names.
+fn Screening.wearers(self, scallop: Shape) -> List<Literal> {
   href = scallop.attribute("href")
   design = @shapes.filter(shape => shape.is_in(href[1..]))
   expect not design.is_empty()
-  Contestant.all.filter(woman => design.any(shape => {
-    shape.attribute("href") == "#motif-{woman}"
+  wearers = the_twelve().filter(woman => design.any(shape => {
+    shape.attribute("href") == "#motif-{woman.id()}"
       or (shape.number("r") == 52.0 and shape.attribute("fill") == cloth.dyes(woman).ground)
   }))
+
+  wearers.map(woman => woman.id())
 }
 
 fn Screening.expect_wake(self) {
@@ -305,7 +307,7 @@ fn Screening.expect_wake(self) {
       []
     }
 
-    expect @wearers(scallop) == leaders
+    expect @wearers(scallop) == leaders.map(woman => woman.id())
 
     // It appears as the ferry passes over it.
     key_times = timings[at].attribute("keyTimes")
@@ -319,7 +321,8 @@ test "the wake follows the ferry, in the cloth of whoever leads, and in nobody's
   screen(each(samples())).expect_wake()
 }
 
-test "any match is shown as it was played" (canal: Canal, rivals: Pair<Contestant>) {
+test "any match is shown as it was played" (canal: Canal, pairing: Pairing) {
+  rivals = pairing.rivals()
   if rivals.north == rivals.south { return }
   screening = screen(play(canal, rivals))
   screening.expect_dock()

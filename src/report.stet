@@ -7,8 +7,8 @@ import ./tournament { Standing, Tournament }
 pub fn report(tournament: Tournament) -> Text {
   featured = tournament.featured()
   changes = lead_changes(featured.beats).with_noun("change", "changes")
-  north = featured.rivals.north.title
-  south = featured.rivals.south.title
+  north = featured.rivals.north.title()
+  south = featured.rivals.south.title()
   standings_table(tournament.standings())
     + "\n{north} (north bank) against {south} (south bank), with {changes} of lead\n"
     + commentary(featured)
@@ -36,7 +36,7 @@ fn standings_table(standings: [Standing]) -> Text {
   for row in standings {
     rows.push([
       "{row.place}",
-      "{row.contestant.title}, who {row.contestant.habit}",
+      "{row.contestant.title()}, who {row.contestant.habit()}",
       "{row.count(:won)}",
       "{row.count(:drawn)}",
       "{row.count(:lost)}",

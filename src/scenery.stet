@@ -2,7 +2,7 @@
 import markup
 import ./canal { Bank, Canal, Vector, dock_distance, half_width, reach_count, reach_length }
 import ./cloth { cobalt, cream, green, ink, lime, magenta, orange, red, saffron, turquoise }
-import ./contestants { Contestant }
+import ./contestants { Contestant, the_eight }
 import ./course { pixels }
 import ./figures
 import ./manners { Pair }
@@ -64,17 +64,17 @@ fn slipway(bank: Bank, woman: Contestant) -> Html {
   top = if bank is :north { -edge } else { 0.0 }
   """
     <g transform='translate({pixels(dock_distance)} {top})'>
-    <rect width='200' height='{edge}' fill='url(#cloth-{woman})' stroke='{ink}' stroke-width='6'/>
+    <rect width='200' height='{edge}' fill='url(#cloth-{woman.id()})' stroke='{ink}' stroke-width='6'/>
     <g transform='translate(218 {edge / 2.0}) rotate(90)'>
     <rect x='{-edge / 2.0}' y='-18' width='{edge}' height='36' fill='{cream}' stroke='{ink}' stroke-width='6'/>
-    <text y='7' font-size='20' text-anchor='middle'>{woman.title}</text></g></g>
+    <text y='7' font-size='20' text-anchor='middle'>{woman.title()}</text></g></g>
     """
 }
 
 // The women who aren't in this match wait behind the dock, in two rows.
 pub fn spectators(rivals: Pair<Contestant>) -> Html {
   var crowd = List<Html>()
-  for at, woman in Contestant.all.filter(each => each != rivals.north and each != rivals.south) {
+  for at, woman in the_eight.filter(each => each != rivals.north and each != rivals.south) {
     (row, column) = (at / 3, at % 3)
     x = pixels(dock_distance) + F64(385 + column * 100 + row * 45)
     crowd.push(

@@ -46,8 +46,8 @@ pub fn card(bout: Bout, bank: Bank, frames: [Frame]) -> Html {
   """
     <rect width='232' height='76' rx='10' fill='{cream}' stroke='{ink}' stroke-width='4'/>
     <circle cx='26' cy='25' r='18' fill='{cloth.dyes(woman).ground}' stroke='{ink}' stroke-width='2'/>
-    <use href='#motif-{woman}' transform='translate(26 25) scale(.8)'/>
-    <text class='name' x='51' y='32' font-size='20'>{woman.title}</text>{questions}
+    <use href='#motif-{woman.id()}' transform='translate(26 25) scale(.8)'/>
+    <text class='name' x='51' y='32' font-size='20'>{woman.title()}</text>{questions}
     <text x='11' y='64' font-size='15'>Jaw</text>
     <rect x='50' y='48' width='{fresh_jaw * 14 + 4}' height='20' rx='5' fill='{red}'/>{jaw}
     """

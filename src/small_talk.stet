@@ -41,6 +41,15 @@ fn on_the_weather(speaker: Contestant) -> (Text, List<Text>) {
     :zainab => ("She has washing out.", ["It had better not.", "I have sheets on the line."])
     :philomena => ("It will rain eventually.", ["In time.", "It always has."])
     :yaa => ("The frogs expect rain.", ["The frogs think so.", "They are seldom wrong."])
+    :guest(guest) => (
+      "Rain is possible.",
+      match guest.seat {
+        :first => ["It might.", "I have brought two umbrellas."]
+        :second => ["I am not from here.", "At home it would."]
+        :third => ["It could do.", "It has all that it needs."]
+        :fourth => ["The swallows are low.", "They may just be tired."]
+      },
+    )
   }
 }
 
@@ -68,6 +77,15 @@ fn on_her_roof(speaker: Contestant) -> (Text, List<Text>) {
     :yaa => (
       "The roof has been seen to.",
       ["I had no ladder.", "So I tipped the house over.", "It took the afternoon."],
+    )
+    :guest(guest) => (
+      "The roof is holding.",
+      match guest.seat {
+        :first => ["It is holding.", "I put a stone on it.", "Then one on the stone."]
+        :second => ["It is holding.", "My husband is under it.", "We change over on Sunday."]
+        :third => ["It is holding nicely.", "The walls have gone.", "Nobody has told it."]
+        :fourth => ["It is holding.", "Mostly water.", "We are thinking of fish."]
+      },
     )
   }
 }
@@ -110,6 +128,35 @@ fn on_her_mother(speaker: Contestant) -> (Text, List<Text>) {
         "It was not her chain.",
         "We sent yams.",
       ],
+    )
+    :guest(guest) => (
+      "Her mother is well.",
+      match guest.seat {
+        :first => [
+          "She is well, thank you.",
+          "She packed my lunch.",
+          "It came by barge.",
+          "Do have some.",
+        ]
+        :second => [
+          "She is very well.",
+          "She has moved house.",
+          "About forty meters.",
+          "For the shade.",
+        ]
+        :third => [
+          "She is well.",
+          "She thinks I am a nurse.",
+          "If you should see her,",
+          "I am a nurse.",
+        ]
+        :fourth => [
+          "Well, thank you.",
+          "She has a new tooth.",
+          "We don't know whose.",
+          "It pulls left.",
+        ]
+      },
     )
   }
 }

@@ -1,8 +1,9 @@
+import ./contestants { Seat, guest, the_twelve }
 import ./manners { Line }
 
 test "a reply has one line for each beat of the answer" {
   topic = each(Topic.all)
-  expect reply(each(Contestant.all), topic).lines.size == topic.answer_beats
+  expect reply(each(the_twelve()), topic).lines.size == topic.answer_beats
 }
 
 test "Akosua says nothing aloud" {
@@ -13,7 +14,7 @@ test "Akosua says nothing aloud" {
 test "all that's said is short enough for a speech bubble" {
   topic = each(Topic.all)
   expect question(topic).size <= 30
-  expect reply(each(Contestant.all), topic).lines.all(line => line.size <= 30)
+  expect reply(each(the_twelve()), topic).lines.all(line => line.size <= 30)
 }
 
 test "the words of an act are the speaker's own, a line at a time" {
@@ -21,4 +22,10 @@ test "the words of an act are the speaker's own, a line at a time" {
   expect words(:zainab, :answer(Line { topic: :roof, index: 0 })) == "The goat is still up there."
   expect words(:akosua, :answer(Line { topic: :weather, index: 1 })) == "(mimes an umbrella)"
   expect words(:zainab, each(Act.pull, :rest)) is none
+}
+
+test "every guest's answers have the same three gists" {
+  speaker = guest(each(Seat.all))
+  expect Topic.all.map(topic => reply(speaker, topic).gist)
+    == ["Rain is possible.", "The roof is holding.", "Her mother is well."]
 }

@@ -188,8 +188,8 @@ fn talk_news(bout: Bout, acts: Pair<Act>) -> Text? {
   south = bout.rivals.south
   match (acts.north, acts.south) {
     (:ask(_), :ask(_)) => "Both ladies ask at once."
-    (:ask(topic), _) => inquiry(north.title, topic, south.title)
-    (_, :ask(topic)) => inquiry(south.title, topic, north.title)
+    (:ask(topic), _) => inquiry(north.title(), topic, south.title())
+    (_, :ask(topic)) => inquiry(south.title(), topic, north.title())
     (:answer(line), :answer(_)) if line.index > 0 => both_answering
     (:answer(line), _) if line.index > 0 => small_talk.reply(north, line.topic).gist
     (_, :answer(line)) if line.index > 0 => small_talk.reply(south, line.topic).gist
@@ -215,7 +215,7 @@ fn ferry_news(bout: Bout, played: Size, lead_changes: Int) -> Text? {
   if played > 1 and to.side() == from.side() { return none }
 
   bank = to.side() else return "The ferry is undecided."
-  leader = bout.rivals.on(bank).title
+  leader = bout.rivals.on(bank).title()
   if lead_changes == 0 { return "The ferry inclines toward {leader}." }
   match lead_changes % 4 {
     1 => "The ferry now favors {leader}."
@@ -229,7 +229,7 @@ fn verdict(bout: Bout) -> Text {
   match bout.outcome() {
     :docked(bank) => {
       margin = distance(bout.final_state().ferry.position.across.abs())
-      "The ferry has docked on {bout.rivals.on(bank).title}'s side, by {margin}."
+      "The ferry has docked on {bout.rivals.on(bank).title()}'s side, by {margin}."
     }
     :dead_center => "The ferry has docked in the middle. It is a draw."
     :in_field => "The ferry has arrived in a field. It is a draw."

@@ -1,6 +1,6 @@
 import ./bout { cut_off_by_dusk, play, samples, staged }
 import ./canal { Canal }
-import ./contestants { Contestant }
+import ./contestants { Contestant, Pairing }
 import ./manners { Wish }
 import ./tournament { Tournament }
 
@@ -8,8 +8,9 @@ const calm = Canal { cross_currents: [0; 8] }
 
 test "the frames are the match's beats, and the ferry is still before and after" (
   canal: Canal,
-  rivals: Pair<Contestant>,
+  pairing: Pairing,
 ) {
+  rivals = pairing.rivals()
   played = play(canal, rivals)
   beats = frames(played).map(frame => frame.beat)
   end = 2 + played.beats.size
@@ -21,8 +22,9 @@ test "the frames are the match's beats, and the ferry is still before and after"
 
 test "every answer is heard in full, even after the ferry has docked" (
   canal: Canal,
-  rivals: Pair<Contestant>,
+  pairing: Pairing,
 ) {
+  rivals = pairing.rivals()
   bank = each(Bank.all)
   played = play(canal, rivals)
   heard = frames(played).filter_map(frame => {
@@ -34,7 +36,8 @@ test "every answer is heard in full, even after the ferry has docked" (
   expect heard == asked.flat_map(topic => small_talk.reply(rivals.on(bank), topic).lines)
 }
 
-test "a caption never says what isn't so" (canal: Canal, rivals: Pair<Contestant>) {
+test "a caption never says what isn't so" (canal: Canal, pairing: Pairing) {
+  rivals = pairing.rivals()
   played = play(canal, rivals)
   for frame in frames(played) {
     position = frame.beat.before.ferry.position
@@ -44,7 +47,7 @@ test "a caption never says what isn't so" (canal: Canal, rivals: Pair<Contestant
     }
 
     for bank in Bank.all {
-      if rivals.north != rivals.south and said.contains(rivals.on(bank).title) {
+      if rivals.north != rivals.south and said.contains(rivals.on(bank).title()) {
         expect position.side() == bank
       }
     }
@@ -55,7 +58,8 @@ test "a caption never says what isn't so" (canal: Canal, rivals: Pair<Contestant
   }
 }
 
-test "the captions stay level" (canal: Canal, rivals: Pair<Contestant>) {
+test "the captions stay level" (canal: Canal, pairing: Pairing) {
+  rivals = pairing.rivals()
   for frame in frames(play(canal, rivals)) {
     for sentence in [frame.caption.talk, frame.caption.ferry] {
       expect sentence.ends_with(".") and not sentence.contains("!") and sentence.size <= 60
@@ -84,8 +88,9 @@ test "each way of ending has its own verdict" {
 
 test "a win is announced only at the end, by the ferry's distance from the center line" (
   canal: Canal,
-  rivals: Pair<Contestant>,
+  pairing: Pairing,
 ) {
+  rivals = pairing.rivals()
   played = play(canal, rivals)
   :docked(bank) = played.outcome() else return
   centimeters = played.final_state().ferry.position.across.abs()
@@ -95,7 +100,7 @@ test "a win is announced only at the end, by the ferry's distance from the cente
     "{(F64(centimeters) / 100.0).to_fixed(2)} m"
   }
 
-  announcement = "The ferry has docked on {rivals.on(bank).title}'s side, by {margin}."
+  announcement = "The ferry has docked on {rivals.on(bank).title()}'s side, by {margin}."
   for at, frame in frames(played) {
     expect (frame.caption.ferry == announcement) == (at >= 2 + played.beats.size)
   }
@@ -103,8 +108,9 @@ test "a win is announced only at the end, by the ferry's distance from the cente
 
 test "the captions say who asked whom about what, and give the gist of her own answer" (
   canal: Canal,
-  rivals: Pair<Contestant>,
+  pairing: Pairing,
 ) {
+  rivals = pairing.rivals()
   bank = each(Bank.all)
   (speaker, rival) = (rivals.on(bank), rivals.on(bank.opposite()))
   for frame in frames(play(canal, rivals)) {
@@ -112,8 +118,8 @@ test "the captions say who asked whom about what, and give the gist of her own a
     match (frame.beat.acts.on(bank), frame.beat.acts.on(bank.opposite())) {
       (:ask(_), :ask(_)) => expect said == "Both ladies ask at once."
       (:ask(topic), _) => {
-        expect said.starts_with(speaker.title) and said.ends_with(" {topic}.")
-        expect said.contains(" {rival.title}")
+        expect said.starts_with(speaker.title()) and said.ends_with(" {topic}.")
+        expect said.contains(" {rival.title()}")
       }
       (:answer(line), :answer(_)) if line.index > 0 => expect said.starts_with("Both answer")
       (:answer(line), _) if line.index > 0 => {
@@ -124,17 +130,15 @@ test "the captions say who asked whom about what, and give the gist of her own a
   }
 }
 
-test "each change of lead in the canal is reported as it happens" (
-  canal: Canal,
-  rivals: Pair<Contestant>,
-) {
+test "each change of lead in the canal is reported as it happens" (canal: Canal, pairing: Pairing) {
+  rivals = pairing.rivals()
   played = play(canal, rivals)
   for frame in frames(played) {
     if not 0 < frame.played < played.beats.size { continue }
     beat = played.beats[frame.played - 1]
     (from, to) = (beat.before.ferry.position, beat.after.ferry.position)
     if from.side() == to.side() or from.is_in_field() or to.is_in_field() { continue }
-    subject = if to.side() is some(bank) { rivals.on(bank).title } else { "undecided" }
+    subject = if to.side() is some(bank) { rivals.on(bank).title() } else { "undecided" }
     expect frame.caption.ferry.contains(subject)
   }
 }
@@ -195,8 +199,8 @@ fn is_talk_true(played: Bout, shown: [Frame], at: Size) -> Bool {
       (asker, rival) = (played.rivals.on(bank), played.rivals.on(bank.opposite()))
       topic = shown[at].beat.after.women.on(bank).asked.last() else return false
       if acts.on(bank) is :ask(_) or last_acts.on(bank) is :ask(_) {
-        said.starts_with(asker.title)
-          and said.contains(" {rival.title}")
+        said.starts_with(asker.title())
+          and said.contains(" {rival.title()}")
           and said.ends_with(" {topic}.")
       } else {
         said == small_talk.reply(rival, topic).gist
@@ -222,7 +226,7 @@ fn is_news_true(played: Bout, shown: [Frame], at: Size) -> Bool {
     "It is too dark to continue. It is a draw." => not has_arrived and at >= 2 + 72
     else => {
       bank = here.side() else return false
-      match said.replace(played.rivals.on(bank).title, "LEADER").cut_text(", by ").0 {
+      match said.replace(played.rivals.on(bank).title(), "LEADER").cut_text(", by ").0 {
         "The ferry inclines toward LEADER." | "The ferry now favors LEADER." => true
         "On reflection, the ferry prefers LEADER." => true
         "LEADER has the ferry for the time being." => not has_arrived

@@ -1,7 +1,7 @@
 // Every match on one canal, and what they add up to.
 import ./bout { Bout, Outcome, crossings, lead_changes }
 import ./canal { Bank, Canal }
-import ./contestants { Contestant }
+import ./contestants { Contestant, the_eight }
 import ./manners { Pair }
 
 pub type Tournament { pub readonly bouts: List<Bout> }
@@ -24,8 +24,8 @@ fn fixtures() -> List<Pair<Contestant>> {
   }
 
   var pairs = List<Pair<Contestant>>()
-  for north in Contestant.all {
-    for south in Contestant.all {
+  for north in the_eight {
+    for south in the_eight {
       if north != south { pairs.push(Pair { north, south }) }
     }
   }
@@ -117,14 +117,12 @@ pub fn Tournament.standings(self) -> List<Standing> {
     row.place == 1 + result.count(other => other.points() > row.points())
   }
 
-  var rows = Contestant.all.map(contestant => {
+  var rows = the_eight.map(contestant => {
     Standing { place: 0, contestant, verdicts: @verdicts(contestant) }
   })
 
-  prove rows.map(row => row.contestant) == Contestant.all
-  prove every woman: Contestant { Contestant.all.count(each => each == woman) == 1 } by {
-    cases woman
-  }
+  prove rows.map(row => row.contestant) == the_eight
+  prove every woman: Contestant { the_eight.count(each => each == woman) == 1 } by { cases woman }
 
   prove every woman: Contestant { rows.count(row => row.contestant == woman) == 1 }
   rows.sort_by(row => -row.points())

@@ -1,6 +1,6 @@
 test "every pair plays once from each bank, and nobody plays herself" {
-  north = each(Contestant.all)
-  south = each(Contestant.all)
+  north = each(the_eight)
+  south = each(the_eight)
   expect fixtures().count(rivals => rivals == Pair { north, south })
     == if north == south { 0 } else { 1 }
 }

@@ -53,7 +53,7 @@ fn foam() -> Html {
 }
 
 fn petal(woman: Contestant, degrees: Int) -> Html {
-  "<use href='#motif-{woman}' transform='rotate({degrees}) translate(-34 0) rotate({-degrees}) scale(.85)'/>"
+  "<use href='#motif-{woman.id()}' transform='rotate({degrees}) translate(-34 0) rotate({-degrees}) scale(.85)'/>"
 }
 
 test "scallops are left only as the ferry moves on" {
