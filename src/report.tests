@@ -2,6 +2,7 @@
 import ./bout { samples }
 import ./canal { Canal }
 import ./contestants { Contestant }
+import ./lineup { Party }
 
 // A woman's wins, draws and losses, from where each ferry stopped.
 fn tally(tournament: Tournament, woman: Contestant) -> (Int, Int, Int) {
@@ -21,11 +22,15 @@ fn tally(tournament: Tournament, woman: Contestant) -> (Int, Int, Int) {
   (won, drawn, lost)
 }
 
-test "each number in the table is under its own heading, in its own woman's row" (canal: Canal) {
-  tournament = Tournament.play(canal)
+test "each number in the table is under its own heading, in its own woman's row" (
+  canal: Canal,
+  party: Party,
+) {
+  tournament = Tournament.play(canal, party.lineup())
   printed = report(tournament)
   lines = printed.lines()
-  expect lines[0].words().list() == ["Won", "Drawn", "Lost", "Points"] and lines[9] == ""
+  expect lines[0].words().list() == ["Won", "Drawn", "Lost", "Points"]
+    and lines[9 + party.habits.size] == ""
   for at, row in tournament.standings() {
     woman = row.contestant
     (won, drawn, lost) = tally(tournament, woman)

@@ -1,6 +1,7 @@
 import ./bout { cut_off_by_dusk, play, samples, staged }
 import ./canal { Canal }
 import ./contestants { Contestant, Pairing }
+import ./lineup { Party }
 import ./manners { Wish }
 import ./tournament { Tournament }
 
@@ -250,8 +251,11 @@ fn false_captions(played: Bout) -> List<(Int, Text)> {
   found
 }
 
-test "every sentence is true in every frame that shows it, in any tournament" (canal: Canal) {
-  for played in Tournament.play(canal).bouts { expect false_captions(played) == [] }
+test "every sentence is true in every frame that shows it, in any tournament" (
+  canal: Canal,
+  party: Party,
+) {
+  for played in Tournament.play(canal, party.lineup()).bouts { expect false_captions(played) == [] }
 }
 
 test "every sentence is true whatever the women wish" (canal: Canal, scripts: Pair<List<Wish>>) {

@@ -1,31 +1,39 @@
 // Every match on one canal, and what they add up to.
 import ./bout { Bout, Outcome, crossings, lead_changes }
 import ./canal { Bank, Canal }
-import ./contestants { Contestant, the_eight }
+import ./contestants { Contestant }
+import ./lineup { Lineup }
 import ./manners { Pair }
 
-pub type Tournament { pub readonly bouts: List<Bout> }
-  // Every pair plays once from each bank, and nobody plays herself.
+pub type Tournament { pub readonly entrants: List<Contestant>, pub readonly bouts: List<Bout> }
+  claim every woman in @entrants { @entrants.count(each => each == woman) == 1 }
+
+  // Every pair of entrants plays once from each bank, nobody else plays, and nobody plays herself.
   claim every north: Contestant, south: Contestant {
-    @bouts.count(played => played.rivals == Pair { north, south }) == Int(north != south)
+    @bouts.count(played => played.rivals == Pair { north, south })
+      == Int(@entrants.has(north) and @entrants.has(south) and north != south)
   }
   claim every played in @bouts { played.rivals.north != played.rivals.south }
 
-pub fn Tournament.play(canal: Canal) -> Tournament {
-  claim result.bouts.map(played => played.rivals) == fixtures()
+pub fn Tournament.play(canal: Canal, lineup: Lineup = Lineup()) -> Tournament {
+  claim result.entrants == lineup.entrants()
+  claim result.bouts.map(played => played.rivals) == fixtures(result.entrants)
   claim every played in result.bouts { played.canal == canal }
 
-  Tournament { bouts: fixtures().map(rivals => bout.play(canal, rivals)) }
+  entrants = lineup.entrants()
+  Tournament { entrants, bouts: fixtures(entrants).map(rivals => bout.play(canal, rivals)) }
 }
 
-fn fixtures() -> List<Pair<Contestant>> {
+fn fixtures(entrants: [Contestant]) -> List<Pair<Contestant>> {
+  proved require every woman in entrants { entrants.count(each => each == woman) == 1 }
   claim every north: Contestant, south: Contestant {
-    result.count(rivals => rivals == Pair { north, south }) == Int(north != south)
+    result.count(rivals => rivals == Pair { north, south })
+      == Int(entrants.has(north) and entrants.has(south) and north != south)
   }
 
   var pairs = List<Pair<Contestant>>()
-  for north in the_eight {
-    for south in the_eight {
+  for north in entrants {
+    for south in entrants {
       if north != south { pairs.push(Pair { north, south }) }
     }
   }
@@ -103,8 +111,11 @@ fn Tournament.verdicts(self, contestant: Contestant) -> List<Verdict> {
 
 // The table, with the most points first.
 pub fn Tournament.standings(self) -> List<Standing> {
-  // Each woman has one row, which counts her own wins, draws and losses.
-  claim every woman: Contestant { result.count(row => row.contestant == woman) == 1 }
+  // Each entrant has one row, which counts her own wins, draws and losses.
+  claim every woman: Contestant {
+    result.count(row => row.contestant == woman) == Int(@entrants.has(woman))
+  }
+
   claim every row in result {
     every wanted: Verdict {
       row.count(wanted) == @bouts.count(played => has_verdict(played, row.contestant, wanted))
@@ -117,14 +128,10 @@ pub fn Tournament.standings(self) -> List<Standing> {
     row.place == 1 + result.count(other => other.points() > row.points())
   }
 
-  var rows = the_eight.map(contestant => {
+  var rows = @entrants.map(contestant => {
     Standing { place: 0, contestant, verdicts: @verdicts(contestant) }
   })
 
-  prove rows.map(row => row.contestant) == the_eight
-  prove every woman: Contestant { the_eight.count(each => each == woman) == 1 } by { cases woman }
-
-  prove every woman: Contestant { rows.count(row => row.contestant == woman) == 1 }
   rows.sort_by(row => -row.points())
   rows.map(row => {
     Standing { ..row, place: 1 + rows.count(other => other.points() > row.points()) }

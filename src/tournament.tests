@@ -1,7 +1,10 @@
+import ./contestants { the_twelve }
+import ./lineup { Party }
+
 test "every pair plays once from each bank, and nobody plays herself" {
-  north = each(the_eight)
-  south = each(the_eight)
-  expect fixtures().count(rivals => rivals == Pair { north, south })
+  north = each(the_twelve())
+  south = each(the_twelve())
+  expect fixtures(the_twelve()).count(rivals => rivals == Pair { north, south })
     == if north == south { 0 } else { 1 }
 }
 
@@ -30,24 +33,41 @@ fn model_lead_changes(played: Bout) -> Int {
   changes
 }
 
-test "the standings add up the matches, in order of points" (canal: Canal) {
-  tournament = Tournament.play(canal)
+test "the standings add up the matches, in order of points" (canal: Canal, party: Party) {
+  tournament = Tournament.play(canal, party.lineup())
   rows = tournament.standings()
-  expect Set.of(rows.map(row => row.contestant)).size == 8 and rows.size == 8
+  women = 8 + party.habits.size
+  expect Set.of(rows.map(row => row.contestant.id())).size == women and rows.size == women
   for i, row in rows {
-    expect row.verdicts.size == 14
+    expect row.verdicts.size == 2 * (women - 1)
     expect row.points() == model_points(tournament, row.contestant)
     expect i == 0 or row.points() <= rows[i - 1].points()
 
     is_tied = i > 0 and row.points() == rows[i - 1].points()
     expect row.place == if is_tied { rows[i - 1].place } else { i + 1 }
+    if is_tied {
+      entered = [rows[i - 1], row].filter_map(tied => tournament.entrants.find(tied.contestant))
+      expect entered[0] < entered[1]
+    }
   }
 }
 
-test "the featured match is the first with the most changes of lead" (canal: Canal) {
-  tournament = Tournament.play(canal)
+test "the featured match is the first with the most changes of lead" (canal: Canal, party: Party) {
+  tournament = Tournament.play(canal, party.lineup())
   changes = tournament.bouts.map(model_lead_changes)
   most = changes.max() else panic("there are matches")
   first = changes.find(most) else panic("one has the most")
   expect tournament.featured() == tournament.bouts[first]
+}
+
+test "entering a guest changes no match between two others, nor their order" (
+  canal: Canal,
+  party: Party,
+) {
+  if party.habits.is_empty() { return }
+  before = Tournament.play(canal, Party { habits: party.habits[..party.habits.size - 1] }.lineup())
+  after = Tournament.play(canal, party.lineup())
+  newcomer = after.entrants[after.entrants.size - 1]
+  expect after.bouts.filter(played => Bank.all.all(bank => played.rivals.on(bank) != newcomer))
+    == before.bouts
 }

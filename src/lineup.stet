@@ -1,0 +1,46 @@
+// Who is entered: the eight, and then up to four guests.
+import unicode
+import ./contestants { Contestant, Guest, Seat, the_eight }
+import ./tactics { Rule }
+
+pub table Refusal | message: Str {
+  full            | "there is room for only four guests"
+  bad_name        | "a name is 1 to 12 printable characters, without spaces or commas"
+  name_taken      | "another woman has that name"
+  bad_habit       | "a habit is 1 to 34 printable characters"
+  no_guest        | "a rule can't come before the first guest"
+}
+
+pub type Lineup { pub readonly guests: List<Guest> = [] }
+  claim @guests.size <= 4 and every at, guest in @guests { Int(guest.seat) == at }
+
+pub fn Lineup.new() -> Lineup { Lineup {} }
+
+pub fn Lineup.enter(edit self, name: Str, habit: Str) {
+  seat = Seat.all.get(@guests.size) else fail Refusal.full
+  if not is_printable(name, 12) or name.has(' ') or name.has(',') { fail Refusal.bad_name }
+
+  // An accented letter can be encoded in two ways, which nobody could tell apart in the standings.
+  if @entrants().any(woman => unicode.nfc(woman.title()) == unicode.nfc(name)) {
+    fail Refusal.name_taken
+  }
+
+  if not is_printable(habit, 34) { fail Refusal.bad_habit }
+  @guests.push(Guest { seat, name, habit })
+}
+
+fn is_printable(words: Str, max_characters: Int) -> Bool {
+  1 <= unicode.grapheme_count(words) <= max_characters
+    and words.char_list().all(unicode.is_printable)
+}
+
+// The rule is for the guest who was entered last.
+pub fn Lineup.add_rule(edit self, take rule: Rule) {
+  if @guests.is_empty() { fail Refusal.no_guest }
+  @guests[@guests.size - 1].rules.push(rule)
+}
+
+// Everyone, in order of entry.
+pub fn Lineup.entrants(self) -> List<Contestant> {
+  the_eight + @guests.map(guest => Contestant.guest(Frozen.of(guest)))
+}
