@@ -5,18 +5,30 @@ import ./figures
 import ./motion
 import ./tournament { Standing }
 
-const row_height = 84
-const width_per_point = 9
+// The rows share a height of 672, and winning every match earns a length of up to 264.
+data Layout { guests: Int }
+
+fn Layout.of(standings: [Standing]) -> Layout { Layout { guests: max(standings.size - 8, 0) } }
+
+fn Layout.row_height(self) -> Int { 672 / (8 + @guests) }
+
+fn Layout.width_per_point(self) -> Int { 264 / (4 * (7 + @guests)) }
+
+// A size in a row goes by even steps, from what suits eight rows to what suits twelve.
+fn Layout.size(self, with_eight: Int, with_twelve: Int) -> Int {
+  with_eight + (with_twelve - with_eight) * @guests / 4
+}
 
 // Every length unrolls at this speed, so the winner's is the last to stop.
 const seconds_per_point = 0.2
 
 // A panel of 376 by 764.
 pub fn draw(standings: [Standing]) -> Html {
+  layout = Layout.of(standings)
   var rows = List<Html>()
   for at, standing in standings {
     rows.push(
-      "<g class='standing' transform='translate(0 {58 + at * row_height})'>{row(standing)}</g>"
+      "<g class='standing' transform='translate(0 {58 + at * layout.row_height()})'>{row(standing, layout)}</g>"
     )
   }
 
@@ -29,18 +41,25 @@ pub fn draw(standings: [Standing]) -> Html {
     """
 }
 
-fn row(standing: Standing) -> Html {
+fn row(standing: Standing, layout: Layout) -> Html {
   woman = standing.contestant
   points = standing.points()
-  width = points * width_per_point
+  width = points * layout.width_per_point()
   unroll: Html = if points > 0 { motion.unroll(width, F64(points) * seconds_per_point) } else { "" }
+  portrait: Html = if layout.guests == 0 {
+    figures.portrait(woman)
+  } else {
+    "<g transform='scale({F64(layout.size(100, 68)) / 100.0})'>{figures.portrait(woman)}</g>"
+  }
+
+  left = layout.size(94, 80)
   """
     <path d='M14 0H362' stroke='{ink}' stroke-width='2' stroke-dasharray='0 6'/>
-    <g transform='translate(42 54)'>{figures.portrait(woman)}</g>
-    <text x='94' y='27' font-size='23'>{standing.place}. {woman.title()}</text>
-    <text x='94' y='45' font-size='15' font-style='italic' font-weight='normal'>{woman.habit()}</text>
-    <text x='360' y='31' font-size='28' text-anchor='end' fill='{red}'>{points}</text>
-    <g transform='translate(94 64)'><rect y='-12' width='{width}' height='25' rx='3'
+    <g transform='translate({layout.size(42, 38)} {layout.size(54, 37)})'>{portrait}</g>
+    <text x='{left}' y='{layout.size(27, 19)}' font-size='{layout.size(23, 19)}'>{standing.place}. {woman.title()}</text>
+    <text x='{left}' y='{layout.size(45, 35)}' font-size='15' font-style='italic' font-weight='normal'>{woman.habit()}</text>
+    <text x='360' y='{layout.size(31, 22)}' font-size='{layout.size(28, 24)}' text-anchor='end' fill='{red}'>{points}</text>
+    <g transform='translate({left} {layout.size(64, 52)})'><rect y='-12' width='{width}' height='{layout.size(25, 12)}' rx='3'
       fill='url(#cloth-{woman.id()})' stroke='{ink}' stroke-width='2'>{unroll}</rect></g>
     """
 }

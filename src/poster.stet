@@ -1,7 +1,6 @@
 // The whole picture, as an SVG file.
 import markup
 import ./cloth { cream, ink, saffron }
-import ./contestants { Contestant, the_eight }
 import ./leaderboard
 import ./replay
 import ./tournament { Tournament }
@@ -12,12 +11,12 @@ pub fn svg(tournament: Tournament, seed: Int) -> Text {
       font-family='Georgia, Liberation Serif, Times New Roman, serif' stroke-linecap='round'
       stroke-linejoin='round'>
     <title>Manners of Ferry Towing</title>
-    <defs>{cloth.backcloth()}{the_eight.map(cloth.definitions)}</defs>
+    <defs>{cloth.backcloth()}{tournament.entrants.map(cloth.definitions)}</defs>
     <rect width='1600' height='920' fill='url(#backcloth)'/>
     <rect x='370' y='22' width='860' height='84' rx='42' stroke='{cream}' stroke-width='5'/>
     <text x='800' y='71' font-size='48' text-anchor='middle' fill='{saffron}'>Manners of Ferry Towing</text>
     <text x='800' y='95' font-size='15' text-anchor='middle' fill='{cream}'>on Canal No. {seed}</text>
-    <g id='replay' transform='translate(28 128)'>{replay.draw(tournament.featured())}</g>
+    <g id='replay' transform='translate(28 128)'>{replay.draw(tournament.featured(), tournament.entrants)}</g>
     <g id='standings' transform='translate(1196 128)'>{leaderboard.draw(tournament.standings())}</g>
     </svg>
 

@@ -1,7 +1,8 @@
 // These read the animation back out of the SVG, and compare it with the tournament's record.
 import ./bout { Bout }
 import ./canal { Bank, Canal }
-import ./contestants { Pairing }
+import ./contestants { Pairing, the_eight }
+import ./lineup { Party }
 import ./manners { Act, Pair }
 
 fn after(text: Str, mark: Str) -> Str {
@@ -51,7 +52,7 @@ test "the replay shows the featured match's course and acts, beat for beat" (see
 
 // The view reaches 15 m to either side of its middle, and the hull needs 2.5 m of that.
 fn keeps_ferry_in_view(played: Bout) -> Bool {
-  picture = replay.draw(played).into_text()
+  picture = replay.draw(played, the_eight).into_text()
   offsets = ["id='scene'", "id='ferry'"].map(mark => {
     first_track(after(picture, mark)).map(value => centimeters(after(value, " ")))
   })
@@ -75,13 +76,13 @@ test "the view follows a ferry that goes deep into a field" {
 test "the poster holds the featured match's replay, the standings and the canal's number" {
   tournament = Tournament.play(Canal.from_seed(56))
   picture = svg(tournament, 56)
-  expect picture.contains(replay.draw(tournament.featured()).xml())
+  expect picture.contains(replay.draw(tournament.featured(), the_eight).xml())
   expect picture.contains(leaderboard.draw(tournament.standings()).xml())
   expect picture.contains(">on Canal No. 56<")
 }
 
-test "everything that the poster refers to is defined in it, once" (seed: Int) {
-  picture = svg(Tournament.play(Canal.from_seed(seed)), seed)
+test "everything that the poster refers to is defined in it, once" (seed: Int, party: Party) {
+  picture = svg(Tournament.play(Canal.from_seed(seed), party.lineup()), seed)
   defined = picture.split_text(" id='")[1..].map(rest => rest.cut('\'').0)
   for (mark, end) in [("href='#", "'"), ("url(#", ")")] {
     for name in Set.of(picture.split_text(mark)[1..].map(rest => rest.cut_text(end).0)) {

@@ -3,6 +3,7 @@ import markup
 import ./bout { Bout }
 import ./canal { Bank }
 import ./cloth { ink }
+import ./contestants { Contestant }
 import ./course
 import ./motion { Point }
 import ./scenery
@@ -15,7 +16,7 @@ import ./wake
 const room_across = 235.0
 
 // A panel of 1148 by 764.
-pub fn draw(bout: Bout) -> Html {
+pub fn draw(bout: Bout, entrants: [Contestant]) -> Html {
   frames = storyboard.frames(bout)
   positions = course.positions(frames)
   passing = positions.map(point => Point { x: -point.x, y: 0.0 })
@@ -24,7 +25,7 @@ pub fn draw(bout: Bout) -> Html {
   hull = motion.turning(headings, scenery.ferry())
   ground: Html = """
     {scenery.landscape(bout.canal)}{wake.draw(bout.rivals, positions, headings)}
-    {scenery.markings(bout.rivals)}{scenery.spectators(bout.rivals)}
+    {scenery.markings(bout.rivals)}{scenery.spectators(bout.rivals, entrants)}
     """
 
   scene: Html = """

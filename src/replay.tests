@@ -9,9 +9,9 @@ import ./viewer { Place, Shape, find, only, texts }
 
 data Screening { bout: Bout, frames: List<Frame>, shapes: List<Shape> }
 
-fn screen(bout: Bout) -> Screening {
+fn screen(bout: Bout, entrants: [Contestant] = the_eight) -> Screening {
   frames = storyboard.frames(bout)
-  Screening { bout, frames, shapes: viewer.read(draw(bout).xml(), frames.size) }
+  Screening { bout, frames, shapes: viewer.read(draw(bout, entrants).xml(), frames.size) }
 }
 
 // Where the ferry's towing post is at the start of each frame.
@@ -123,6 +123,32 @@ test "the six who aren't playing watch" {
   for woman in the_eight {
     expect clothes.has("url(#cloth-{woman.id()})")
       == Bank.all.all(bank => screening.bout.rivals.on(bank) != woman)
+  }
+}
+
+test "up to ten watch, apart from each other, clear of the dock and within the view" {
+  entrants = copy the_twelve()[..each(9..=12)]
+  screening = screen(samples()[0], entrants)
+  last = screening.frames.size - 1
+  feet = entrants.filter_map(woman => {
+    fill = "url(#cloth-{woman.id()})"
+    wrap = find(screening.shapes, "landscape", "path")
+      .first_where(shape => shape.attribute("fill") == fill)
+    expect (wrap is none) == (woman is :comfort | :zainab)
+    body =
+      find(screening.shapes, "landscape", "g").first_where(shape => shape.attribute("fill") == fill)
+    (try body).origins[last]
+  })
+
+  // Each is 70 wide and 92 high. The view is narrowest if the ferry stops right on the line.
+  expect feet.size == entrants.size - 2
+  line = screening.spot(Vector { along: 12_000 }, last)
+  for at, one in feet {
+    expect 350.0 < one.x - line.x - 35.0 and one.x - line.x + 35.0 < 678.0
+    expect (one.y - line.y).abs() < 140.0
+    expect feet[..at].all(
+      other => (one.x - other.x).abs() >= 70.0 or (one.y - other.y).abs() >= 92.0
+    )
   }
 }
 

@@ -2,7 +2,7 @@
 import markup
 import ./canal { Bank, Canal, Vector, dock_distance, half_width, reach_count, reach_length }
 import ./cloth { cobalt, cream, green, ink, lime, magenta, orange, red, saffron, turquoise }
-import ./contestants { Contestant, the_eight }
+import ./contestants { Contestant }
 import ./course { pixels }
 import ./figures
 import ./manners { Pair }
@@ -71,18 +71,25 @@ fn slipway(bank: Bank, woman: Contestant) -> Html {
     """
 }
 
-// The women who aren't in this match wait behind the dock, in two rows.
-pub fn spectators(rivals: Pair<Contestant>) -> Html {
-  var crowd = List<Html>()
-  for at, woman in the_eight.filter(each => each != rivals.north and each != rivals.south) {
-    (row, column) = (at / 3, at % 3)
-    x = pixels(dock_distance) + F64(385 + column * 100 + row * 45)
-    crowd.push(
-      "<g transform='translate({x} {row * 105}) scale(.75)'>{figures.spectator(woman)}</g>"
-    )
+// The women who aren't in this match wait behind the dock.
+pub fn spectators(rivals: Pair<Contestant>, entrants: [Contestant]) -> Html {
+  crowd = entrants.filter(woman => woman != rivals.north and woman != rivals.south)
+  Html.join(List.filled_by(crowd.size, at => {
+    (x, y, scale) = standing_room(at, crowd.size)
+    figure = figures.spectator(crowd[at])
+    "<g transform='translate({pixels(dock_distance) + F64(x)} {y}) scale({scale})'>{figure}</g>"
+  }))
+}
+
+// Six stand in two rows of three. Up to ten are drawn smaller, in rows of four, three and three.
+fn standing_room(at: Int, crowd_size: Int) -> (Int, Int, Literal) {
+  if crowd_size <= 6 {
+    return (385 + at % 3 * 100 + at / 3 * 45, at / 3 * 105, ".75")
   }
 
-  Html.join(crowd)
+  (row, column) = if at < 4 { (1, at) } else if at < 7 { (0, at - 4) } else { (2, at - 7) }
+  first = if row == 1 { 390 } else { 430 }
+  (first + column * 80, row * 92 - 46, ".6")
 }
 
 fn signpost(along: Int) -> Html {
