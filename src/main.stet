@@ -1,27 +1,52 @@
 import cli
 import io
+import system
 import ./canal { Canal }
+import ./guest_file { BadLine }
+import ./lineup { Lineup }
 import ./poster
 import ./report { report }
 import ./tournament { Tournament }
 
 // Holds a ferry-towing tournament, prints the results, and saves them as an animated SVG.
 data Options {
-  seed: Int = 388,  // chooses the canal's currents
-  out: cli.File?,   // where to save the picture, in place of ferry.svg
+  seed: Int = 388,    // chooses the canal's currents
+  guests: cli.File?,  // enters up to four strongwomen of your own
+  out: cli.File?,     // where to save the picture, in place of ferry.svg
 }
 
-Options is cli.Cli { seed as "--seed N", out as "-o --out FILE" }
+Options is cli.Cli {
+  seed as "--seed N", guests as "--guests FILE", out as "-o --out FILE"
+}
+
+data WrongOption { problem: Text }
 
 fn main() -> u8 {
   options = cli.read<Options>("ferry") catch e { return cli.report(e) }
-  run(options) catch e { return io.report(1, "ferry: {e}") }
+  run(options) catch e {
+    return match e {
+      BadLine(bad) => io.report(2, "ferry: line {bad.number}: {system.unquoted_line(bad.problem)}")
+      WrongOption(wrong) => io.report(2, "ferry: {system.unquoted_line(wrong.problem)}")
+      io.Error(error) => io.report(1, "ferry: {error}")
+    }
+  }
+
   0
 }
 
 fn run(options: Options) {
-  tournament = Tournament.play(Canal.from_seed(options.seed))
   path: Path = if options.out is some(file) { file.path() } else { "ferry.svg" }
+  lineup = if options.guests is some(file) { read_guests(file.path(), path) } else { Lineup() }
+  tournament = Tournament.play(Canal.from_seed(options.seed), lineup)
   io.save(path, poster.svg(tournament, options.seed))
   io.write_stdout(report(tournament))
+}
+
+fn read_guests(file: Path, picture: Path) -> Lineup {
+  lineup = guest_file.parse(io.read(file))
+  if io.is_same_file(file, picture) {
+    fail WrongOption { problem: "the picture would replace the guests' file" }
+  }
+
+  lineup
 }
