@@ -2,8 +2,12 @@
 import ./bout { Bout }
 import ./canal { Bank, Canal }
 import ./contestants { Pairing, the_eight }
-import ./lineup { Party }
+import ./lineup { Lineup, Party }
+import ./tactics { Rule }
+import ./tournament { Standing }
+import ./viewer { Shape }
 import ./manners { Act, Pair }
+import ./storyboard
 
 fn after(text: Str, mark: Str) -> Str {
   text.cut_text(mark).1 else panic("the picture has no {mark}")
@@ -89,4 +93,46 @@ test "everything that the poster refers to is defined in it, once" (seed: Int, p
       expect defined.count(id => id == name) == 1
     }
   }
+}
+
+// The texts of a match between two guests, in which north asks a question, and of the standings.
+fn texts_about(north: Str, south: Str, habit: Str) -> List<Shape> {
+  var lineup = Lineup()
+  lineup.enter(north, habit)
+  lineup.add_rule(Rule { wish: :ask(:mother) })
+  lineup.enter(south, habit)
+
+  entrants = lineup.entrants()
+  played = bout.play(Canal.from_seed(388), Pair { north: entrants[8], south: entrants[9] })
+  rows = entrants.map(contestant => Standing { place: 10, contestant, verdicts: [] })
+  picture: Html = "{replay.draw(played, entrants)}{leaderboard.draw(rows)}"
+  viewer.read(picture.xml(), storyboard.frames(played).size).filter(shape => shape.tag == "text")
+}
+
+test "the longest names and habits are squeezed into the dock, the card, the row and the caption" {
+  (north, south, habit) = ("W".repeat(12), "M".repeat(12), "W".repeat(34))
+  texts = texts_about(north, south, habit)
+  (words, lengths) = each(
+    (north, "114 122"),
+    ("10. {south}", "227"),
+    (habit, "275 275"),
+    ("{north} asks after {south}'s mother.", "1100"),
+  )
+
+  shown = texts.filter(shape => shape.text == words)
+  expect shown.map(shape => shape.attribute("textLength")).join(" ") == lengths
+  expect shown.all(shape => shape.attribute("lengthAdjust") == "spacingAndGlyphs")
+}
+
+test "a name and a habit are shown as written, whatever markup they look like" {
+  (name, habit) = ("</text>&'\"", "thinks  <twice> &amp; rests")
+  texts = texts_about(name, "Adébísí", habit)
+  expect texts.count(shape => shape.text == name) == 2
+  expect texts.count(shape => shape.text == "10. Adébísí") == 1
+  expect texts.count(shape => shape.text == habit and shape.attribute("xml:space") == "preserve")
+    == 2
+}
+
+test "nothing about the eight needs squeezing" (seed: Int) {
+  expect not svg(Tournament.play(Canal.from_seed(seed)), seed).contains("textLength")
 }

@@ -3,19 +3,22 @@ import markup
 import ./bout { Bout }
 import ./canal { Bank }
 import ./cloth { cream, ink, red, saffron, turquoise }
+import ./lettering
 import ./manners { Topic, fresh_jaw }
 import ./motion
 import ./storyboard { Frame }
 
 // A panel of 1148 by 142.
 pub fn captions(bout: Bout, frames: [Frame]) -> Html {
-  talk = motion.switching(frames.map(frame => frame.caption.talk), sentence => {
-    "<text class='talk' x='574' y='78'>{sentence}</text>"
-  })
+  talk = motion.switching(
+    frames.map(frame => frame.caption.talk),
+    sentence => caption("talk", 78, sentence),
+  )
 
-  ferry = motion.switching(frames.map(frame => frame.caption.ferry), sentence => {
-    "<text class='news' x='574' y='121'>{sentence}</text>"
-  })
+  ferry = motion.switching(
+    frames.map(frame => frame.caption.ferry),
+    sentence => caption("news", 121, sentence),
+  )
 
   beats = motion.switching(frames.map(frame => frame.played), played => {
     "<text class='beats' x='24' y='30'>Beats: {played} of {bout.beats.size}</text>"
@@ -33,10 +36,16 @@ pub fn captions(bout: Bout, frames: [Frame]) -> Html {
     """
 }
 
+fn caption(class: Literal, y: Int, sentence: Str) -> Html {
+  fit = lettering.fit(sentence, 36, :normal, 1100)
+  "<text class='{class}' x='574' y='{y}' textLength='{fit.length}' lengthAdjust='{fit.adjust}'>{sentence}</text>"
+}
+
 // A card of 232 by 76, with a tooth for each pull that's left in her jaw, and her unasked
 // questions.
 pub fn card(bout: Bout, bank: Bank, frames: [Frame]) -> Html {
   woman = bout.rivals.on(bank)
+  fit = lettering.fit(woman.title(), 20, :bold, 122)
   jaw = motion.switching(frames.map(frame => frame.beat.before.women.on(bank).jaw), teeth)
   questions = motion.switching(
     frames.map(frame => Topic.all.size - frame.beat.after.women.on(bank).asked.size),
@@ -47,7 +56,7 @@ pub fn card(bout: Bout, bank: Bank, frames: [Frame]) -> Html {
     <rect width='232' height='76' rx='10' fill='{cream}' stroke='{ink}' stroke-width='4'/>
     <circle cx='26' cy='25' r='18' fill='{cloth.dyes(woman).ground}' stroke='{ink}' stroke-width='2'/>
     <use href='#motif-{woman.id()}' transform='translate(26 25) scale(.8)'/>
-    <text class='name' x='51' y='32' font-size='20'>{woman.title()}</text>{questions}
+    <text class='name' x='51' y='32' font-size='20' textLength='{fit.length}' lengthAdjust='{fit.adjust}'>{woman.title()}</text>{questions}
     <text x='11' y='64' font-size='15'>Jaw</text>
     <rect x='50' y='48' width='{fresh_jaw * 14 + 4}' height='20' rx='5' fill='{red}'/>{jaw}
     """

@@ -63,10 +63,25 @@ pub fn read(svg: Str, frames: Size) -> List<Shape> {
       shapes.push(shape)
     }
 
-    open[open.size - 1].text.add(text.replace("&#39;", "'"))
+    open[open.size - 1].text.add(unescaped(text))
   }
 
   shapes
+}
+
+fn unescaped(source: Str) -> Text {
+  var text: Text = source
+  for (entity, character) in [
+    ("&#39;", "'"),
+    ("&quot;", "\""),
+    ("&lt;", "<"),
+    ("&gt;", ">"),
+    ("&amp;", "&"),
+  ] {
+    text = text.replace(entity, character)
+  }
+
+  text
 }
 
 fn Shape.child(self, source: Str) -> Shape {

@@ -1,0 +1,53 @@
+// Keeps a guest's words within their place in the picture. The viewer chooses the font, so widths
+// are only estimated, after Georgia, which is the widest of those that the poster asks for.
+import unicode
+
+pub table Weight | percent: Int {
+  bold           | 100
+  normal         | 88
+}
+
+// A text element's `textLength` and `lengthAdjust`. Both are none if the words fit as they are.
+pub data Fit { length: Int? = none, adjust: Literal? = none }
+
+pub fn fit(words: Str, font_size: Int, weight: Weight, room: Int) -> Fit {
+  ems = unicode.nfd(words).char_list().sum(hundredths_of_an_em)
+  if ems * weight.percent * font_size <= room * 100 * 100 { return Fit {} }
+  Fit { length: room, adjust: "spacingAndGlyphs" }
+}
+
+fn hundredths_of_an_em(character: Char) -> Int {
+  match character {
+    ' ' | 'f' | 'i' | 'j' | 'l' | 't' | '.' | ',' | '\'' | '!' | ':' | ';' => 36
+    'm' | 'w' | 'M' | 'W' | '@' | '%' => 105
+    'a'..='z' | '0'..='9' => 62
+    '!'..='~' => 80
+    else => match unicode.char_width(character) {
+      0 => 0
+      2 => 130
+      else => if unicode.is_letter(character) and not unicode.is_upper(character) {
+        78
+      } else {
+        105
+      }
+    }
+  }
+}
+
+// A text element's `xml:space`, without which a viewer would close up extra spaces.
+pub fn spacing(words: Str) -> Literal? {
+  if words.starts_with(" ") or words.contains("  ") { "preserve" } else { none }
+}
+
+test "words are squeezed by their width, and not by their bytes or their accents" {
+  expect fit(
+    each("Philomena", "Adébísí", "i".repeat(12), "o\u{323}\u{300}".repeat(9)),
+    20,
+    :bold,
+    114,
+  ) == Fit {}
+  expect fit(each("Oluwafunmike", "WWWWWW", "力".repeat(6)), 20, :bold, 114).length == 114
+}
+
+expect ["waits a bit", "waits  a bit", " waits"].map(words => spacing(words))
+  == [none, "preserve", "preserve"]
