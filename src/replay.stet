@@ -23,9 +23,10 @@ pub fn draw(bout: Bout, entrants: [Contestant]) -> Html {
   drifting = positions.map(point => Point { x: 0.0, y: point.y })
   headings = course.headings(positions)
   hull = motion.turning(headings, scenery.ferry())
+  left_edge = scenery.left_edge_for(positions)
   ground: Html = """
-    {scenery.landscape(bout.canal)}{wake.draw(bout.rivals, positions, headings)}
-    {scenery.markings(bout.rivals)}{scenery.spectators(bout.rivals, entrants)}
+    {scenery.landscape(bout.canal, left_edge)}{wake.draw(bout.rivals, positions, headings)}
+    {scenery.markings(bout.rivals, left_edge)}{scenery.spectators(bout.rivals, entrants)}
     """
 
   scene: Html = """

@@ -1,10 +1,11 @@
 // These watch the replay through the viewer, and compare what's seen with the match's record.
 import ./bout { play, samples }
 import ./canal { Canal, Vector }
-import ./contestants { Contestant, Pairing, the_eight, the_twelve }
+import ./contestants { Contestant, Pairing, the_eight, the_twelve, guest }
 import ./manners { Pair }
 import ./small_talk
 import ./storyboard { Frame }
+import ./tactics { Rule }
 import ./viewer { Place, Shape, find, only, texts }
 
 data Screening { bout: Bout, frames: List<Frame>, shapes: List<Shape> }
@@ -359,4 +360,29 @@ test "any match is shown as it was played" (canal: Canal, pairing: Pairing) {
     screening.expect_ropes(bank)
     screening.expect_card(bank)
   }
+}
+
+test "a ferry that nobody pulls drifts backward until dusk, with the canal behind it all the way" (
+  canal: Canal,
+) {
+  resting = [Rule { wish: :rest }]
+  screening =
+    screen(play(canal, Pair { north: guest(:first, resting), south: guest(:second, resting) }))
+  expect screening.bout.outcome() == :nightfall
+  expect screening.bout.final_state().ferry.position.along < -3700
+
+  layers = ["rice", "bank", "reach-0"].map(fill => only(screening.landscape_filled_with(fill)))
+  line = find(screening.shapes, "landscape", "path")
+      .first_where(shape => shape.attribute("d").ends_with(" 0H2400"))
+    else panic("there's no center line")
+  line_start = viewer.place(line.attribute("d")[1..].trim_suffix("H2400")).x
+  for at, frame in screening.frames {
+    start = screening.spot(Vector {}, at)
+    expect (line.origins[at].x - start.x).abs() < 0.01 and start.x + line_start <= 0.0
+    expect layers.all(layer => layer.covers(Place { x: 0.0, y: start.y }, at))
+    expect frame.played < 72 or frame.caption.ferry == "It is too dark to continue. It is a draw."
+  }
+
+  screening.expect_wake()
+  screening.expect_captions()
 }

@@ -7,12 +7,19 @@ import ./course { pixels }
 import ./figures
 import ./lettering
 import ./manners { Pair }
-import ./motion { tenths }
+import ./motion { Point, tenths }
 
 // How far the landscape goes on around the course, which is farther than can be seen.
 const margin = 1200.0
 
-pub fn landscape(canal: Canal) -> Html {
+// Where the landscape begins. A ferry that nobody pulls drifts back farther than the margin allows
+// for, as the view reaches 470 behind it.
+pub fn left_edge_for(positions: [Point]) -> F64 {
+  hindmost = positions.min_by(point => point.x) else panic("a course has a start")
+  min(-margin, hindmost.x.floor() - 500.0)
+}
+
+pub fn landscape(canal: Canal, left_edge: F64) -> Html {
   length = pixels(dock_distance)
   edge = pixels(half_width)
   """
@@ -23,16 +30,16 @@ pub fn landscape(canal: Canal) -> Html {
     <path d='M63 18h.1M21 54h.1' stroke='{lime}' stroke-width='7'/></pattern>
     <pattern id='bank' width='24' height='16' y='{-edge}' patternUnits='userSpaceOnUse'>
     <rect width='24' height='16' fill='{orange}'/><path d='M0 16L12 0L24 16Z' fill='{cream}'/></pattern>
-    <rect x='{-margin}' y='{-margin}' width='{length + 2.0 * margin}' height='{2.0 * margin}' fill='url(#rice)'/>
-    <rect x='{-margin}' y='{-edge - 16.0}' width='{margin + length}' height='{2.0 * edge + 32.0}'
+    <rect x='{left_edge}' y='{-margin}' width='{length + margin - left_edge}' height='{2.0 * margin}' fill='url(#rice)'/>
+    <rect x='{left_edge}' y='{-edge - 16.0}' width='{length - left_edge}' height='{2.0 * edge + 32.0}'
       fill='url(#bank)' stroke='{ink}' stroke-width='3'/>
-    {List.filled_by(reach_count, index => reach(canal, index))}
+    {List.filled_by(reach_count, index => reach(canal, index, left_edge))}
     """
 }
 
 // The center line, the distances and the dock, which go over the wake.
-pub fn markings(rivals: Pair<Contestant>) -> Html {
-  line = "M{-margin} 0H{pixels(dock_distance)}"
+pub fn markings(rivals: Pair<Contestant>, left_edge: F64) -> Html {
+  line = "M{left_edge} 0H{pixels(dock_distance)}"
   """
     <g stroke-dasharray='14 16'><path d='{line}' stroke='{ink}' stroke-width='8'/>
     <path d='{line}' stroke='{cream}' stroke-width='4'/></g>
@@ -42,10 +49,10 @@ pub fn markings(rivals: Pair<Contestant>) -> Html {
 }
 
 // The ripples on a reach point the way that its current runs, and move at its speed.
-fn reach(canal: Canal, index: Int) -> Html {
+fn reach(canal: Canal, index: Int, left_edge: F64) -> Html {
   current = canal.current_at(Vector { along: index * reach_length })
   (x, y) = (pixels(current.along), pixels(current.across))
-  left = if index == 0 { -margin } else { pixels(index * reach_length) }
+  left = if index == 0 { left_edge } else { pixels(index * reach_length) }
   right = pixels((index + 1) * reach_length)
   edge = pixels(half_width)
   """
