@@ -2,6 +2,7 @@ import cli
 import io
 import system
 import ./canal { Canal }
+import ./contestants { Contestant }
 import ./guest_file { BadLine }
 import ./lineup { Lineup }
 import ./poster
@@ -12,11 +13,12 @@ import ./tournament { Tournament }
 data Options {
   seed: Int = 388,    // chooses the canal's currents
   guests: cli.File?,  // enters up to four strongwomen of your own
+  follow: Text?,      // lists this woman's results, and replays one of her matches
   out: cli.File?,     // where to save the picture, in place of ferry.svg
 }
 
 Options is cli.Cli {
-  seed as "--seed N", guests as "--guests FILE", out as "-o --out FILE"
+  seed as "--seed N", guests as "--guests FILE", follow as "--follow NAME", out as "-o --out FILE"
 }
 
 data WrongOption { problem: Text }
@@ -37,9 +39,15 @@ fn main() -> u8 {
 fn run(options: Options) {
   path: Path = if options.out is some(file) { file.path() } else { "ferry.svg" }
   lineup = if options.guests is some(file) { read_guests(file.path(), path) } else { Lineup() }
+  followed: Contestant? = if options.follow is some(name) {
+    entrant_named(name, lineup)
+  } else {
+    none
+  }
+
   tournament = Tournament.play(Canal.from_seed(options.seed), lineup)
-  io.save(path, poster.svg(tournament, options.seed))
-  io.write_stdout(report(tournament))
+  io.save(path, poster.svg(tournament, options.seed, followed))
+  io.write_stdout(report(tournament, followed))
 }
 
 fn read_guests(file: Path, picture: Path) -> Lineup {
@@ -49,4 +57,12 @@ fn read_guests(file: Path, picture: Path) -> Lineup {
   }
 
   lineup
+}
+
+fn entrant_named(name: Str, lineup: Lineup) -> Contestant {
+  entrants = lineup.entrants()
+  entrants.first_where(woman => woman.title() == name) else {
+    names = entrants.map(woman => woman.title()).join(", ")
+    fail WrongOption { problem: "nobody is called \"{name}\". The entrants are {names}" }
+  }
 }

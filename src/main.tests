@@ -129,3 +129,109 @@ test "the picture isn't saved over the guests" with scenarios {
   arguments = "--guests guests.txt --out ./guests.txt"
   expect_refusal(arguments, adjoa, 2, "the picture would replace the guests' file")
 }
+
+test "one of the eight can be followed, with no guests" with scenarios {
+  expect_report(
+    "--seed 0 --follow Akosua",
+    "",
+    """
+                                                          Won  Drawn  Lost  Points
+      1  Ngozi, who returns every question                  9      0     5      18
+      1  Fatou, who does everything on schedule             8      2     4      18
+      3  Yaa, who asks when the current is hers             8      1     5      17
+      4  Comfort, who asks after your mother at the dock    7      2     5      16
+      4  Philomena, who saves herself for later             7      2     5      16
+      6  Zainab, who turns sociable when losing             7      1     6      15
+      7  Akosua, who never speaks                           5      0     9      10
+      8  Bisi, who asks everything at once                  1      0    13       2
+
+      Akosua against Comfort: north won, south lost
+      Akosua against Bisi: north won, south lost
+      Akosua against Ngozi: north won, south lost
+      Akosua against Fatou: north won, south lost
+      Akosua against Zainab: north lost, south won
+      Akosua against Philomena: north lost, south lost
+      Akosua against Yaa: north lost, south lost
+
+      Zainab (north bank) against Akosua (south bank), with 6 changes of lead
+         0  The ladies take their ropes. The ferry is ready.
+         0  Nothing is said.
+         1  The ferry inclines toward Akosua.
+         7  The ferry now favors Zainab.
+         8  The ferry has gone back to Akosua.
+        10  Zainab consults Akosua about the weather.
+        12  Rain is indicated.
+        14  On reflection, the ferry prefers Zainab.
+        15  The conversation lapses.
+        21  Akosua has the ferry for the time being.
+        22  Zainab inquires about Akosua's roof.
+        24  The roof has a hole.
+        26  Zainab asks after Akosua's mother.
+        28  Her mother appears to be well.
+        31  The ferry now favors Zainab.
+        33  There is a companionable silence.
+        38  The ferry has gone back to Akosua.
+        39  The ferry has docked on Akosua's side, by 2.20 m.
+        39  The ladies are thanked.
+
+      """,
+  )
+}
+
+test "a followed guest has her results listed, and her own match replayed" with scenarios {
+  expect_report("--guests guests.txt --follow Adjoa", adjoa, """
+                                                        Won  Drawn  Lost  Points
+    1  Comfort, who asks after your mother at the dock   13      1     2      27
+    2  Adjoa, who waits for a fresh rival                 9      2     5      20
+    3  Fatou, who does everything on schedule             8      3     5      19
+    3  Philomena, who saves herself for later             9      1     6      19
+    5  Yaa, who asks when the current is hers             8      1     7      17
+    6  Ngozi, who returns every question                  8      0     8      16
+    7  Zainab, who turns sociable when losing             5      1    10      11
+    8  Akosua, who never speaks                           4      1    11       9
+    9  Bisi, who asks everything at once                  3      0    13       6
+
+    Adjoa against Akosua: north drew, south won
+    Adjoa against Comfort: north lost, south lost
+    Adjoa against Bisi: north won, south won
+    Adjoa against Ngozi: north lost, south lost
+    Adjoa against Fatou: north drew, south won
+    Adjoa against Zainab: north won, south won
+    Adjoa against Philomena: north won, south lost
+    Adjoa against Yaa: north won, south won
+
+    Adjoa (north bank) against Zainab (south bank), with 6 changes of lead
+       0  The ladies take their ropes. The ferry is ready.
+       0  Nothing is said.
+       1  The ferry inclines toward Adjoa.
+       7  The ferry now favors Zainab.
+      14  The ferry has gone back to Adjoa.
+      15  Zainab consults Adjoa about the weather.
+      17  Rain is possible.
+      18  Zainab inquires about Adjoa's roof.
+      20  The roof is holding.
+      22  On reflection, the ferry prefers Zainab.
+      24  The conversation lapses.
+      29  Both ladies ask at once. Adjoa has the ferry for the time being.
+      31  Both answer in full. Neither is listening.
+      32  The ferry has entered a field.
+      33  Her mother is well.
+      35  Adjoa asks after Zainab's mother. The ferry has rejoined the canal.
+      37  Her mother is well, and watching.
+      38  The ferry now favors Zainab.
+      42  There is a companionable silence. The ferry has gone back to Adjoa.
+      43  The ferry has docked on Adjoa's side, by 1.23 m.
+      43  The ladies are thanked.
+
+    """)
+}
+
+test "an unknown name to follow is refused, with the list of entrants" with scenarios {
+  name = each("Adjoa", "efua")
+  expect_refusal(
+    "--guests guests.txt --follow {name}",
+    "guest Efua, who has studied Comfort\nask mother when to-go < 1501\nrest when jaw < 6 and to-go > 900\n",
+    2,
+    "nobody is called \"{name}\". The entrants are Akosua, Comfort, Bisi, Ngozi, Fatou, Zainab, Philomena, Yaa, Efua",
+  )
+}

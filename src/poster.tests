@@ -136,3 +136,14 @@ test "a name and a habit are shown as written, whatever markup they look like" {
 test "nothing about the eight needs squeezing" (seed: Int) {
   expect not svg(Tournament.play(Canal.from_seed(seed)), seed).contains("textLength")
 }
+
+test "following a woman changes the replay and its heading, and not the standings" {
+  tournament = Tournament.play(Canal.from_seed(388), Party { habits: [[]] }.lineup())
+  woman = each(tournament.entrants)
+  picture = svg(tournament, 388, woman)
+  expect picture.contains(replay.draw(tournament.featured(woman), tournament.entrants, woman).xml())
+  expect picture.contains(leaderboard.draw(tournament.standings()).xml())
+  expect picture.contains(">{woman.title()}&#39;s match with the most changes of lead<")
+  expect not picture.contains("The match with")
+  expect svg(tournament, 388).contains(">The match with the most changes of lead<")
+}

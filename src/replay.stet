@@ -16,7 +16,7 @@ import ./wake
 const room_across = 235.0
 
 // A panel of 1148 by 764.
-pub fn draw(bout: Bout, entrants: [Contestant]) -> Html {
+pub fn draw(bout: Bout, entrants: [Contestant], followed: Contestant? = none) -> Html {
   frames = storyboard.frames(bout)
   positions = course.positions(frames)
   passing = positions.map(point => Point { x: -point.x, y: 0.0 })
@@ -47,6 +47,6 @@ pub fn draw(bout: Bout, entrants: [Contestant]) -> Html {
     <rect width='1148' height='610' rx='14' fill='none' stroke='{ink}' stroke-width='5'/>
     <g id='north-card' transform='translate(14 14)'>{signage.card(bout, :north, frames)}</g>
     <g id='south-card' transform='translate(14 520)'>{signage.card(bout, :south, frames)}</g>
-    <g id='captions' transform='translate(0 622)'>{signage.captions(bout, frames)}</g>
+    <g id='captions' transform='translate(0 622)'>{signage.captions(bout, frames, followed)}</g>
     """
 }

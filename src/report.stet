@@ -1,17 +1,30 @@
 // What the command prints.
 import unicode
 import ./bout { Bout, lead_changes }
+import ./contestants { Contestant }
 import ./storyboard { Caption }
 import ./tournament { Standing, Tournament }
 
-pub fn report(tournament: Tournament) -> Text {
-  featured = tournament.featured()
+pub fn report(tournament: Tournament, followed: Contestant? = none) -> Text {
+  featured = tournament.featured(followed)
   changes = lead_changes(featured.beats).with_noun("change", "changes")
   north = featured.rivals.north.title()
   south = featured.rivals.south.title()
+  results: Text = if followed is some(woman) { "\n" + results_of(tournament, woman) } else { "" }
   standings_table(tournament.standings())
+    + results
     + "\n{north} (north bank) against {south} (south bank), with {changes} of lead\n"
     + commentary(featured)
+}
+
+fn results_of(tournament: Tournament, woman: Contestant) -> Text {
+  var text = ""
+  for each in tournament.results(woman) {
+    text.add("{woman.title()} against {each.rival.title()}: ")
+    text.add("north {each.north.verb}, south {each.south.verb}\n")
+  }
+
+  text
 }
 
 // Each sentence of the captions as it comes up, after the number of beats played by then.

@@ -1,7 +1,6 @@
 // These read the printed report back.
 import ./bout { samples }
 import ./canal { Canal }
-import ./contestants { Contestant }
 import ./lineup { Party }
 
 // A woman's wins, draws and losses, from where each ferry stopped.

@@ -3,13 +3,15 @@ import markup
 import ./bout { Bout }
 import ./canal { Bank }
 import ./cloth { cream, ink, red, saffron, turquoise }
+import ./contestants { Contestant }
 import ./lettering
 import ./manners { Topic, fresh_jaw }
 import ./motion
 import ./storyboard { Frame }
 
 // A panel of 1148 by 142.
-pub fn captions(bout: Bout, frames: [Frame]) -> Html {
+pub fn captions(bout: Bout, frames: [Frame], followed: Contestant?) -> Html {
+  whose: Text = if followed is some(woman) { "{woman.title()}'s" } else { "The" }
   talk = motion.switching(
     frames.map(frame => frame.caption.talk),
     sentence => caption("talk", 78, sentence),
@@ -31,7 +33,7 @@ pub fn captions(bout: Bout, frames: [Frame]) -> Html {
   """
     <rect width='1148' height='142' rx='14' stroke='{cream}' stroke-width='5'/>
     <g font-size='19' fill='{saffron}'>{beats}{changes}
-    <text x='574' y='30' text-anchor='middle' fill='{turquoise}'>The match with the most changes of lead</text></g>
+    <text x='574' y='30' text-anchor='middle' fill='{turquoise}'>{whose} match with the most changes of lead</text></g>
     <g font-size='36' font-weight='normal' text-anchor='middle' fill='{cream}'>{talk}{ferry}</g>
     """
 }

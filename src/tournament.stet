@@ -41,21 +41,35 @@ fn fixtures(entrants: [Contestant]) -> List<Pair<Contestant>> {
   pairs
 }
 
-// The match with the most changes of lead. If several have as many, it's the one played first.
-pub fn Tournament.featured(self) -> read Bout {
-  claim @bouts.has(result)
-  claim every other in @bouts { crossings(other.beats) <= crossings(result.beats) }
-  claim @bouts.first_where(other => crossings(other.beats) == crossings(result.beats)) == result
+// With nobody to follow, every match is of interest.
+fn is_of_interest(played: Bout, followed: Contestant?) -> Bool {
+  claim result
+    == (followed is none or followed == played.rivals.north or followed == played.rivals.south)
 
-  index =
-    @bouts.find_min_by(played => -lead_changes(played.beats)) else panic("a tournament has matches")
-  @bouts[index]
+  woman = followed else return true
+  Bank.all.any(bank => played.rivals.on(bank) == woman)
 }
 
-pub table Verdict | points: Int {
-  won             | 2
-  drawn           | 1
-  lost            | 0
+// The match of interest with the most changes of lead. If several have as many, it's the one played
+// first.
+pub fn Tournament.featured(self, followed: Contestant? = none) -> Bout {
+  claim @bouts.has(result) and is_of_interest(result, followed)
+  claim every other in @bouts {
+    if is_of_interest(other, followed) { crossings(other.beats) <= crossings(result.beats) }
+  }
+
+  claim @bouts.first_where(other => {
+    is_of_interest(other, followed) and crossings(other.beats) == crossings(result.beats)
+  }) == result
+
+  candidates = @bouts.filter(played => is_of_interest(played, followed))
+  candidates.min_by(played => -lead_changes(played.beats)) else panic("every entrant has matches")
+}
+
+pub table Verdict | points: Int | verb: Str {
+  won             | 2           | "won"
+  drawn           | 1           | "drew"
+  lost            | 0           | "lost"
 }
 
 fn verdict(outcome: Outcome, bank: Bank) -> Verdict {
@@ -136,4 +150,20 @@ pub fn Tournament.standings(self) -> List<Standing> {
   rows.map(row => {
     Standing { ..row, place: 1 + rows.count(other => other.points() > row.points()) }
   })
+}
+
+// How a woman fared against one rival, from each of her own banks.
+pub data Results { rival: Contestant, north: Verdict, south: Verdict }
+
+pub fn Tournament.results(self, woman: Contestant) -> List<Results> {
+  @entrants.filter(rival => rival != woman).map(rival => Results {
+    rival,
+    north: verdict(@outcome_of(Pair { north: woman, south: rival }), :north),
+    south: verdict(@outcome_of(Pair { north: rival, south: woman }), :south),
+  })
+}
+
+fn Tournament.outcome_of(self, rivals: Pair<Contestant>) -> Outcome {
+  played = @bouts.first_where(played => played.rivals == rivals) else panic("every pair has played")
+  played.outcome()
 }

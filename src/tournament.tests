@@ -71,3 +71,26 @@ test "entering a guest changes no match between two others, nor their order" (
   expect after.bouts.filter(played => Bank.all.all(bank => played.rivals.on(bank) != newcomer))
     == before.bouts
 }
+
+test "a followed woman's match is the first of hers with the most changes of lead" (
+  canal: Canal,
+  party: Party,
+) {
+  tournament = Tournament.play(canal, party.lineup())
+  for woman in tournament.entrants {
+    hers = tournament.bouts.filter(
+      played => played.rivals.north == woman or played.rivals.south == woman
+    )
+    changes = hers.map(model_lead_changes)
+    first = changes.find_where(count => count == changes.max()) else panic("she has played")
+    expect tournament.featured(woman) == hers[first]
+  }
+}
+
+test "a woman's results add up to her row" (canal: Canal, party: Party) {
+  tournament = Tournament.play(canal, party.lineup())
+  for row in tournament.standings() {
+    verdicts = tournament.results(row.contestant).flat_map(each => [each.north, each.south])
+    expect Verdict.all.all(wanted => verdicts.count(each => each == wanted) == row.count(wanted))
+  }
+}
