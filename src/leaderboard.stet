@@ -63,7 +63,7 @@ fn row(standing: Standing, layout: Layout) -> Html {
     <text x='{left}' y='{layout.size(27, 19)}' font-size='{name_size}' textLength='{name_fit.length}' lengthAdjust='{name_fit.adjust}'>{name}</text>
     <text x='{left}' y='{layout.size(45, 35)}' font-size='15' font-style='italic' font-weight='normal' textLength='{habit_fit.length}' lengthAdjust='{habit_fit.adjust}' xml:space='{lettering.spacing(woman.habit())}'>{woman.habit()}</text>
     <text x='360' y='{layout.size(31, 22)}' font-size='{layout.size(28, 24)}' text-anchor='end' fill='{red}'>{points}</text>
-    <g transform='translate({left} {layout.size(64, 52)})'><rect y='-12' width='{width}' height='{layout.size(25, 12)}' rx='3'
+    <g transform='translate({left} {layout.size(64, 46)})'><rect y='{-layout.size(12, 6)}' width='{width}' height='{layout.size(25, 12)}' rx='3'
       fill='url(#cloth-{woman.id()})' stroke='{ink}' stroke-width='2'>{unroll}</rect></g>
     """
 }

@@ -42,6 +42,9 @@ fn expect_rows(standings: [Standing]) {
     expect name.number("y") >= name.number("font-size") >= 19.0
     expect habit.number("y") - name.number("y") >= habit.number("font-size") >= 15.0
     cloth_top = length.origins[0].y + length.number("y")
+
+    // Motifs are centered.
+    expect (2.0 * length.number("y") + length.number("height")).abs() <= 1.0
     expect cloth_top >= top + habit.number("y") + 4.0
     expect cloth_top + length.number("height") < top + F64(row_height) <= 730.0
     expect find(shown, "standing", "animate")
