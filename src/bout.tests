@@ -1,4 +1,5 @@
-import ./contestants { the_eight }
+import ./contestants { Pairing, the_eight }
+import ./guest_file
 import ./manners { Topic }
 
 const calm = Canal { cross_currents: [0; 8] }
@@ -142,15 +143,56 @@ test "Fatou rests by the clock, and Philomena stays fresh until the last 30 m" (
 
 test "swapping banks on a reflected canal reflects the whole match" (
   canal: Canal,
-  first: Contestant,
-  second: Contestant,
+  pairing: Pairing,
 ) {
+  Pair { north: first, south: second } = pairing.rivals()
   var reflected = canal
   for edit current in reflected.cross_currents { current = -current }
   there = play(canal, Pair { north: first, south: second })
   back = play(reflected, Pair { north: second, south: first })
   expect there.beats.map(beat => beat.after.ferry.mirrored())
     == back.beats.map(beat => beat.after.ferry)
+}
+
+// A woman's habit in a guest's lines. Ngozi has none, since no measure says what she has been
+// asked.
+fn spelled_out(woman: Contestant) -> List<Text> {
+  tiring = "rest when jaw < 6 and to-go > 900"
+  topics = ["weather", "roof", "mother"]
+  match woman {
+    :akosua => ["rest when jaw < 8 and to-go > 900"]
+    :comfort => ["ask mother when to-go < 1501", tiring]
+    :bisi => topics.map(topic => "ask {topic}") + [tiring]
+    :fatou => {
+      asking =
+        List.filled_by(6, at => topics.map(topic => "ask {topic} when beat = {12 * at + 11}"))
+      asking.flat_map(lines => lines) + List.filled_by(24, at => "rest when beat = {3 * at + 2}")
+    }
+    :zainab => topics.map(topic => "ask {topic} when lead < -120") + [tiring]
+    :philomena => [
+      "ask roof when to-go < 3001",
+      "ask weather when to-go < 3001",
+      "rest when to-go > 3000 and jaw < 11",
+    ]
+    :yaa =>
+      topics.reversed().map(topic => "ask {topic} when to-go < 6000 and current > 40") + [tiring]
+    :ngozi | :guest(_) => panic("her habit can't be spelled out")
+  }
+}
+
+test "a guest who spells out a woman's habit plays just as she does, from either bank" (
+  canal: Canal,
+  pairing: Pairing,
+) {
+  woman = each(the_eight.filter(woman => woman is not :ngozi))
+  double =
+    guest_file.parse("guest Efua, who copies\n" + spelled_out(woman).join("\n")).entrants()[8]
+  for rival in the_eight + [pairing.rivals().south] {
+    expect play(canal, Pair { north: double, south: rival }).beats
+      == play(canal, Pair { north: woman, south: rival }).beats
+    expect play(canal, Pair { north: rival, south: double }).beats
+      == play(canal, Pair { north: rival, south: woman }).beats
+  }
 }
 
 // Matches for testing the replay on, which between them end in every way that there is.

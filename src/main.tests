@@ -235,3 +235,128 @@ test "an unknown name to follow is refused, with the list of entrants" with scen
     "nobody is called \"{name}\". The entrants are Akosua, Comfort, Bisi, Ngozi, Fatou, Zainab, Philomena, Yaa, Efua",
   )
 }
+
+test "a guest who has studied Comfort ties with her, and is listed after her" with scenarios {
+  guests = """
+    guest Efua, who has studied Comfort
+    ask mother when to-go < 1501
+    rest when jaw < 6 and to-go > 900
+
+    """
+
+  expect_report("--seed 56 --guests guests.txt --follow Efua", guests, """
+                                                        Won  Drawn  Lost  Points
+    1  Comfort, who asks after your mother at the dock   10      2     4      22
+    1  Philomena, who saves herself for later            10      2     4      22
+    1  Efua, who has studied Comfort                     10      2     4      22
+    4  Yaa, who asks when the current is hers             5      8     3      18
+    5  Zainab, who turns sociable when losing             7      2     7      16
+    6  Fatou, who does everything on schedule             6      3     7      15
+    7  Ngozi, who returns every question                  4      3     9      11
+    8  Akosua, who never speaks                           5      0    11      10
+    9  Bisi, who asks everything at once                  4      0    12       8
+
+    Efua against Akosua: north won, south won
+    Efua against Comfort: north lost, south won
+    Efua against Bisi: north won, south won
+    Efua against Ngozi: north won, south won
+    Efua against Fatou: north drew, south won
+    Efua against Zainab: north won, south lost
+    Efua against Philomena: north won, south lost
+    Efua against Yaa: north drew, south lost
+
+    Efua (north bank) against Bisi (south bank), with 6 changes of lead
+       0  The ladies take their ropes. The ferry is ready.
+       0  Bisi consults Efua about the weather.
+       1  The ferry inclines toward Efua.
+       2  Rain is possible.
+       3  Bisi inquires about Efua's roof.
+       4  The ferry now favors Bisi.
+       5  The roof is holding.
+       7  Bisi asks after Efua's mother.
+       9  Her mother is well.
+      14  Nothing is said.
+      16  The ferry has gone back to Efua.
+      23  On reflection, the ferry prefers Bisi.
+      31  Efua has the ferry for the time being.
+      37  Efua asks after Bisi's mother. The ferry now favors Bisi.
+      39  Her mother is well, and engaged.
+      42  The ferry has gone back to Efua.
+      43  The ferry has docked on Efua's side, by 2.63 m.
+      43  The ladies are thanked.
+
+    """)
+}
+
+test "four guests play, and a followed woman's match can last until dusk" with scenarios {
+  guests = """
+    guest Nkechi, who only came to watch
+    rest
+
+    guest Adébísí, who thinks <twice> & then rests
+      rest when jaw < 12
+      ask weather
+
+    guest Oluwafunmike, who reads the water
+    ask mother when current > 100 and lead < -50
+    ask roof when beat = 20
+    ask weather when current < -299
+    rest when jaw = 0
+
+    guest Wanjiru, who just pulls
+
+    """
+
+  expect_report("--seed 3 --guests guests.txt --follow Nkechi", guests, """
+                                                         Won  Drawn  Lost  Points
+     1  Comfort, who asks after your mother at the dock   15      6     1      36
+     2  Fatou, who does everything on schedule            15      2     5      32
+     2  Philomena, who saves herself for later            15      2     5      32
+     4  Akosua, who never speaks                          14      0     8      28
+     5  Ngozi, who returns every question                 10      3     9      23
+     5  Yaa, who asks when the current is hers             8      7     7      23
+     7  Zainab, who turns sociable when losing             9      2    11      20
+     8  Bisi, who asks everything at once                  8      2    12      18
+     9  Nkechi, who only came to watch                     0     16     6      16
+     9  Adébísí, who thinks <twice> & then rests           7      2    13      16
+    11  Oluwafunmike, who reads the water                  3      4    15      10
+    11  Wanjiru, who just pulls                            3      4    15      10
+
+    Nkechi against Akosua: north lost, south lost
+    Nkechi against Comfort: north drew, south drew
+    Nkechi against Bisi: north drew, south drew
+    Nkechi against Ngozi: north drew, south drew
+    Nkechi against Fatou: north lost, south lost
+    Nkechi against Zainab: north drew, south drew
+    Nkechi against Philomena: north lost, south lost
+    Nkechi against Yaa: north drew, south drew
+    Nkechi against Adébísí: north drew, south drew
+    Nkechi against Oluwafunmike: north drew, south drew
+    Nkechi against Wanjiru: north drew, south drew
+
+    Bisi (north bank) against Nkechi (south bank), with 1 change of lead
+       0  The ladies take their ropes. The ferry is ready.
+       0  Bisi consults Nkechi about the weather.
+       1  The ferry inclines toward Nkechi.
+       2  Rain is possible. The ferry now favors Bisi.
+       3  Bisi inquires about Nkechi's roof.
+       5  The roof is holding.
+       7  Bisi asks after Nkechi's mother.
+       8  The ferry has entered a field.
+       9  Her mother is well.
+      11  The ferry has rejoined the canal.
+      14  Nothing is said.
+      26  The ferry has entered a field.
+      28  The ferry has rejoined the canal.
+      34  The ferry has entered a field.
+      37  The ferry has rejoined the canal.
+      48  The ferry has entered a field.
+      50  The ferry has rejoined the canal.
+      59  The ferry has entered a field.
+      61  The ferry has rejoined the canal.
+      69  The ferry has entered a field.
+      72  It is too dark to continue. It is a draw.
+      72  The ladies are thanked.
+
+    """)
+}
