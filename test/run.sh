@@ -10,3 +10,11 @@ cmp ferry.svg again.svg
 
 # The usual canal is chosen for this moment.
 grep -qF 'Her mother is well. The ferry has entered a field.' first
+
+# A guest may have any number of lines. None of these applies, so they change nothing.
+echo 'guest Adjoa, who has thought of everything' > short.txt
+{ cat short.txt; yes 'rest when jaw > 3 and beat < 0' | head -n 100000; } > long.txt
+"$PROGRAM" --guests short.txt --follow Adjoa > short
+"$PROGRAM" --guests long.txt --follow Adjoa --out again.svg > long
+cmp short long
+cmp ferry.svg again.svg

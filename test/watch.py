@@ -2,9 +2,11 @@
 """Runs the built program, and referees the SVG that it saves, from only what the picture shows.
 
 The ferry's course is worked out again from the drawn currents and the drawn poses, and has to be
-the drawn course. Seeds can be given as arguments, in place of the usual ones.
+the drawn course. A guest has to be seen to follow her lines. Seeds can be given as arguments, in
+place of the usual ones.
 """
 import math
+import operator
 import os
 import re
 import subprocess
@@ -17,6 +19,22 @@ ANSWER_BEATS = {
     "Will it rain, do you think?": 2,
     "Did you get your roof seen to?": 3,
     "And how is your mother?": 4,
+}
+TOPICS = dict(zip(["weather", "roof", "mother"], ANSWER_BEATS))
+RELATIONS = {"<": operator.lt, "=": operator.eq, ">": operator.gt}
+GUESTS = {
+    "Adjoa": [
+        "ask mother when to-go < 1600 and rival-jaw > 5",
+        "pull when owed > 0",
+        "rest when jaw < 8",
+    ],
+    "<Adébísí>&'": ["ask roof when beat > 9", "rest when owed = 1", "ask weather when lead > 200"],
+    "Oluwafunmike": [
+        "ask mother when current > 100 and lead < -50",
+        "ask weather when current < -299",
+        "rest when jaw = 0",
+    ],
+    "Nkechi": ["pull when to-go > 12300 and beat < 20", "rest"],
 }
 
 
@@ -75,7 +93,28 @@ def check_manners(asker, rival):
     assert owed == [at for at, (pose, _) in enumerate(rival) if pose == "answering"]
 
 
-def tow(currents, women):
+def check_guest(lines, measures, seen, rival_seen, at):
+    """Checks what a guest is seen to do in one frame against her lines."""
+    if seen[at][0] == "answering":
+        return
+    poses = [pose for pose, _ in rival_seen[at:]]
+    owed = next(ahead for ahead, pose in enumerate(poses) if pose != "answering")
+    asked = [words[0] for pose, words in seen[:at] if pose == "asking"]
+    measures = {**measures, "owed": owed}
+    expected = ("pulling", [])
+    for line in lines:
+        act, _, condition = line.partition(" when ")
+        tests = [test.split() for test in condition.split(" and ") if test]
+        question = TOPICS.get(act.removeprefix("ask "))
+        if question and (owed or question in asked):
+            continue
+        if all(RELATIONS[sign](measures[name], int(number)) for name, sign, number in tests):
+            expected = ("asking", [question]) if question else (act + "ing", [])
+            break
+    assert seen[at] == expected, (lines, measures)
+
+
+def tow(currents, women, names):
     """The ferry's position after each beat, until it reaches the dock."""
     x = y = speed_x = speed_y = 0
     jaws = dict.fromkeys(BANKS, 12)
@@ -84,6 +123,18 @@ def tow(currents, women):
         current = currents[max(x, 0) // 1500] if abs(y) <= 600 else -math.copysign(300, y)
         next_x = speed_x + int((-60 - speed_x) / 5)
         next_y = speed_y + int((current - speed_y) / 5)
+        for bank, rival in [("north", "south"), ("south", "north")]:
+            if names[bank] in GUESTS:
+                measures = {
+                    "beat": len(course),
+                    "jaw": jaws[bank],
+                    "rival-jaw": jaws[rival],
+                    "to-go": 12000 - x,
+                    "lead": BANKS[bank] * y,
+                    "current": BANKS[bank] * current,
+                }
+                at = OPENING_FRAMES + len(course)
+                check_guest(GUESTS[names[bank]], measures, women[bank], women[rival], at)
         for bank, sign in BANKS.items():
             pose, _ = women[bank][OPENING_FRAMES + len(course)]
             if pose == "pulling":
@@ -98,8 +149,19 @@ def tow(currents, women):
     return course
 
 
-def check_result(root, frames, course, printed):
-    names = {bank: texts(by_id(root, f"{bank}-card").iter(), "name")[0] for bank in BANKS}
+def check_followed(root, names, course, printed, followed):
+    """The replay is one of her matches, and ends as her results say that it did."""
+    [bank] = [bank for bank in BANKS if names[bank] == followed]
+    [rival] = set(names.values()) - {followed}
+    x, y = course[-1]
+    is_draw = x < 12000 or not 0 < abs(y) <= 600
+    verb = "drew" if is_draw else "won" if y * BANKS[bank] > 0 else "lost"
+    [line] = [line for line in printed.splitlines() if line.startswith(f"{followed} against {rival}:")]
+    assert f"{bank} {verb}" in line
+    assert f"{followed}'s match with the most changes of lead" in text_of(by_id(root, "captions"))
+
+
+def check_result(root, frames, names, course, printed):
     sides = [y > 0 for _, y in course if y != 0]
     changes = sum(a != b for a, b in zip(sides, sides[1:]))
     assert "{north} (north bank) against {south} (south bank), ".format(**names) in printed
@@ -117,16 +179,19 @@ def check_result(root, frames, course, printed):
     assert texts(last, "beats") == [f"Beats: {len(course)} of {len(course)}"]
 
 
-def check_standings(root, printed):
+def check_standings(root, printed, entrants):
     rows = [row.findall("{*}text") for row in root.findall(".//*[@class='standing']")]
     drawn = [(text_of(name), int(text_of(points))) for name, _, points in rows]
-    table = re.findall(r"^(\d)  (\w+), who .* (\d+)$", printed, re.MULTILINE)
+    table = re.findall(r"^ ?(\d+)  (\S+), who .* (\d+)$", printed, re.MULTILINE)
     assert drawn == [(f"{place}. {name}", int(points)) for place, name, points in table]
-    assert len(drawn) == 8 and sum(points for _, points in drawn) == 2 * 8 * 7
+    assert len(drawn) == entrants
+    assert sum(points for _, points in drawn) == 2 * entrants * (entrants - 1)
 
 
-def referee(seed):
-    printed = subprocess.check_output([os.environ["PROGRAM"], f"--seed={seed}"], text=True)
+def referee(seed, followed=None):
+    options = ["--guests=guests.txt", f"--follow={followed}"] if followed else []
+    command = [os.environ["PROGRAM"], f"--seed={seed}", *options]
+    printed = subprocess.check_output(command, encoding="utf-8")
     root = ElementTree.parse("ferry.svg").getroot()
     drawn = list(zip([-x for x in track(root, "landscape", 0)], track(root, "ferry", 1)))
     frames = len(drawn) - 1
@@ -142,14 +207,23 @@ def referee(seed):
     check_manners(women["north"], women["south"])
     check_manners(women["south"], women["north"])
 
-    course = tow([cross_current(root, reach) for reach in range(8)], women)
+    names = {bank: texts(by_id(root, f"{bank}-card").iter(), "name")[0] for bank in BANKS}
+    course = tow([cross_current(root, reach) for reach in range(8)], women, names)
     still = frames - OPENING_FRAMES - len(course)
     assert drawn == [(0, 0)] * (OPENING_FRAMES + 1) + course + course[-1:] * still
 
-    check_result(root, frames, course, printed)
-    check_standings(root, printed)
+    check_result(root, frames, names, course, printed)
+    check_standings(root, printed, 12 if followed else 8)
+    if followed:
+        check_followed(root, names, course, printed, followed)
 
+
+with open("guests.txt", "w", encoding="utf-8") as file:
+    for name, lines in GUESTS.items():
+        print(f"guest {name}, who has a plan", *lines, sep="\n", file=file)
 
 for seed in sys.argv[1:] or [388, 2**63 - 1, -(2**63), *range(40)]:
     print("seed", seed)
     referee(seed)
+    for name in GUESTS:
+        referee(seed, name)
