@@ -32,8 +32,28 @@ fn fixtures(entrants: [Contestant]) -> List<Pair<Contestant>> {
   }
 
   var pairs = List<Pair<Contestant>>()
-  for north in entrants {
-    for south in entrants {
+  for row, north in entrants {
+    invariant every one: Contestant, other: Contestant {
+      pairs.count(rivals => rivals == Pair { north: one, south: other })
+        == if one != other and entrants.has(other) {
+          entrants[..row].count(each => each == one)
+        } else {
+          0
+        }
+    }
+
+    spec earlier = pairs
+    for column, south in entrants {
+      invariant every one: Contestant, other: Contestant {
+        pairs.count(rivals => rivals == Pair { north: one, south: other })
+          == earlier.count(rivals => rivals == Pair { north: one, south: other })
+            + if one == north and one != other {
+              entrants[..column].count(each => each == other)
+            } else {
+              0
+            }
+      }
+
       if north != south { pairs.push(Pair { north, south }) }
     }
   }
@@ -145,6 +165,15 @@ pub fn Tournament.standings(self) -> List<Standing> {
   var rows = @entrants.map(contestant => {
     Standing { place: 0, contestant, verdicts: @verdicts(contestant) }
   })
+
+  prove rows.map(row => row.contestant) == @entrants
+  prove every woman: Contestant {
+    rows.count(row => row.contestant == woman) == @entrants.count(each => each == woman)
+  }
+
+  prove every woman: Contestant {
+    @entrants.count(each => each == woman) == Int(@entrants.has(woman))
+  }
 
   rows.sort_by(row => -row.points())
   rows.map(row => {
