@@ -42,5 +42,8 @@ pub fn Lineup.add_rule(edit self, take rule: Rule) {
 
 // Everyone, in order of entry.
 pub fn Lineup.entrants(self) -> List<Contestant> {
+  claim result.size == 8 + @guests.size and result[..8] == the_eight
+  claim every at, guest in @guests { result[8 + at] is :guest(entered) and entered.value == guest }
+
   the_eight + @guests.map(guest => Contestant.guest(Frozen.of(guest)))
 }

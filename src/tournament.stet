@@ -20,6 +20,9 @@ pub fn Tournament.play(canal: Canal, lineup: Lineup = Lineup()) -> Tournament {
   claim result.bouts.map(played => played.rivals) == fixtures(result.entrants)
   claim every played in result.bouts { played.canal == canal }
 
+  // A match depends on nothing but the canal and its two women, whoever else is entered.
+  claim every played in result.bouts { played == bout.play(canal, played.rivals) }
+
   entrants = lineup.entrants()
   Tournament { entrants, bouts: fixtures(entrants).map(rivals => bout.play(canal, rivals)) }
 }
@@ -185,6 +188,18 @@ pub fn Tournament.standings(self) -> List<Standing> {
 pub data Results { rival: Contestant, north: Verdict, south: Verdict }
 
 pub fn Tournament.results(self, woman: Contestant) -> List<Results> {
+  claim result.map(each => each.rival) == @entrants.filter(rival => rival != woman)
+
+  // Each verdict is that of the match that was scored, by the rule that the standings go by.
+  claim every each in result {
+    every played in @bouts {
+      (played.rivals != Pair { north: woman, south: each.rival }
+          or has_verdict(played, woman, each.north))
+        and (played.rivals != Pair { north: each.rival, south: woman }
+          or has_verdict(played, woman, each.south))
+    }
+  }
+
   @entrants.filter(rival => rival != woman).map(rival => Results {
     rival,
     north: verdict(@outcome_of(Pair { north: woman, south: rival }), :north),
@@ -193,6 +208,10 @@ pub fn Tournament.results(self, woman: Contestant) -> List<Results> {
 }
 
 fn Tournament.outcome_of(self, rivals: Pair<Contestant>) -> Outcome {
+  claim every played in @bouts {
+    if played.rivals == rivals { played.outcome() == result }
+  }
+
   played = @bouts.first_where(played => played.rivals == rivals) else panic("every pair has played")
   played.outcome()
 }
