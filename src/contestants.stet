@@ -1,6 +1,6 @@
 // The eight strongwomen and their guests, each with one simple habit.
 import ./manners { Topic, Wish, Woman, fresh_jaw }
-import ./tactics { Rule }
+import ./tactics { Condition, Rule }
 
 // A guest's place in the order of entry, which gives her a cloth, a face and her answers.
 pub table Seat | id: Literal {
@@ -70,6 +70,9 @@ pub fn Contestant.wish(self, view: View) -> Wish {
     }
   }
 
+  // A guest's name and seat make no difference to her play.
+  claim if self is :guest(guest) { result == tactics.wish(guest.rules, view) }
+
   if self is :guest(guest) { return tactics.wish(guest.rules, view) }
 
   question = @question(view)
@@ -106,4 +109,25 @@ fn Contestant.wants_rest(self, view: View) -> Bool {
 
 fn View.first_allowed(self, topics: [Topic]) -> Topic? {
   topics.first_where(topic => @me.may_ask(topic, @rival))
+}
+
+// A guest with these lines always wishes what Comfort would:
+//     ask mother when to-go < 1501
+//     rest when jaw < 6 and to-go > 900
+pub proof fn comfort_can_be_spelled_out(guest: Contestant, view: View) {
+  require guest is :guest(entered)
+    and entered.rules == [
+      Rule {
+        wish: :ask(:mother),
+        conditions: [Condition { measure: :to_go, relation: :below, number: 1501 }],
+      },
+      Rule {
+        wish: :rest,
+        conditions: [
+          Condition { measure: :jaw, relation: :below, number: 6 },
+          Condition { measure: :to_go, relation: :above, number: 900 },
+        ],
+      },
+    ]
+  claim guest.wish(view) == Contestant.comfort.wish(view)
 }

@@ -25,10 +25,50 @@ pub data Rule { wish: Wish, conditions: List<Condition> = [] }
 
 // She follows the first rule that applies, and pulls if none does.
 pub fn wish(rules: [Rule], view: View) -> Wish {
+  claim every at, rule in rules {
+    if is_due(rule, view) and every earlier in 0..at { not is_due(rules[earlier], view) } {
+      result == rule.wish
+    }
+  }
+
+  claim if every rule in rules { not is_due(rule, view) } { result is :pull }
+
+  // She never loses a beat to a question that manners would turn into a rest.
+  claim if result is :ask(topic) { view.me.may_ask(topic, view.rival) }
+
   rules.first_where(rule => rule.applies(view))?.wish else :pull
 }
 
+// Says that all of a rule's tests hold, and that it's no repeated question and no interruption.
+spec fn is_due(rule: Rule, view: View) -> Bool {
+  is_rude = rule.wish is :ask(topic)
+    and (view.me.asked.has(topic) or view.me.owes is not none or view.rival.owes is not none)
+  not is_rude and every condition in rule.conditions { is_met(condition, view) }
+}
+
+spec fn is_met(condition: Condition, view: View) -> Bool {
+  excess = reading(condition.measure, view) - condition.number
+  (condition.relation is :below and excess < 0)
+    or (condition.relation is :equal and excess == 0)
+    or (condition.relation is :above and excess > 0)
+}
+
+spec fn reading(measure: Measure, view: View) -> Int {
+  match (measure, view.rival.owes) {
+    (:beat, _) => view.beat
+    (:jaw, _) => view.me.jaw
+    (:rival_jaw, _) => view.rival.jaw
+    (:owed, none) => 0
+    (:owed, some(next)) => next.topic.answer_beats - next.index
+    (:to_go, _) => view.to_dock
+    (:lead, _) => view.lead
+    (:current, _) => view.cross_current
+  }
+}
+
 fn Rule.applies(self, view: View) -> Bool {
+  claim result == is_due(self, view)
+
   if @wish is :ask(topic) and not view.me.may_ask(topic, view.rival) { return false }
   @conditions.all(condition => condition.holds(view))
 }
