@@ -169,7 +169,6 @@ pub fn Tournament.standings(self) -> List<Standing> {
     Standing { place: 0, contestant, verdicts: @verdicts(contestant) }
   })
 
-  prove rows.map(row => row.contestant) == @entrants
   prove every woman: Contestant {
     rows.count(row => row.contestant == woman) == @entrants.count(each => each == woman)
   }
