@@ -13,7 +13,8 @@ SVG of the standings and of the match with the most changes of lead. Open it in 
     29  Zainab asks after Comfort's mother. Comfort has the ferry for the time being.
     31  Her mother is well. The ferry has entered a field.
 
-It exits with 1 if it can't save or print, and with 2 for a wrong option.
+It exits with 1 if it can't read, save or print, and with 2 for a wrong option, a bad line in the
+guests' file or an unknown name to follow.
 
 ## The game
 On each beat a woman pulls, rests or asks. Pulling tires her jaw, a tired jaw pulls less, and
@@ -27,8 +28,49 @@ each woman gets 1.
 In the replay, each woman's card shows her jaw and the questions that she has left. The ripples
 point the way of the current, and the wake is in the cloth of whoever was leading.
 
+## Enter strongwomen of your own
+Save this as guests.txt, which may hold up to four guests:
+
+```
+# My first entry
+guest Adjoa, who waits for a fresh rival
+ask mother when to-go < 1600 and rival-jaw > 5
+ask roof when to-go < 3000
+pull when owed > 0
+rest when jaw < 8 and to-go > 900
+```
+
+    tmp/main --guests guests.txt                   # she comes second to Comfort
+    tmp/main --guests guests.txt --follow Adjoa    # and here is how
+
+`guest NAME, who HABIT` starts a guest. NAME is 1 to 12 printable characters without spaces or
+commas, and is no other woman's. HABIT is 1 to 34. Blank lines, lines that begin with `#`, and
+spaces at either end of a line are ignored.
+
+Each further line is `pull`, `rest`, `ask weather`, `ask roof` or `ask mother`, and may go on with
+`when` and tests joined by `and`. A test is a measure, `<`, `=` or `>`, and a whole number, with
+spaces between. Measures are taken as the beat begins:
+
+| Measure | What it is |
+|-|-|
+| `beat` | beats played, at first 0 |
+| `jaw`, `rival-jaw` | 0 to 12 |
+| `owed` | beats of answer that her rival still owes |
+| `to-go` | centimeters to the dock, at first 12000 |
+| `lead` | the ferry's centimeters from the center line, positive toward her own bank |
+| `current` | the cross current under the ferry in centimeters a beat, positive toward her own bank |
+
+Unless she owes an answer, she follows her first line whose tests all hold, passing over any question
+that manners forbid just then. If no line applies, she pulls.
+
+`--follow NAME` takes any entrant's exact name, with or without guests. It lists her results from
+each of her own banks, and the commentary and the replay are of her match with the most changes of
+lead.
+
+    Adjoa against Fatou: north drew, south won
+
 ## What's proved
-For every canal and every pair, of the record that's kept of each match:
+For every canal and every pair, guests included, of the record that's kept of each match:
 - A match starts with the ferry still and the women equal, and nothing changes between beats.
 - On each beat, the ferry's speed eases part of the way toward the water's, by the same rule
   everywhere, and the two ropes add to it. It covers the average of its old speed and its new one.
@@ -43,17 +85,23 @@ For every canal and every pair, of the record that's kept of each match:
   or her question would be a repeat or an interruption. Nobody asks the same question twice in a
   match. Akosua never asks one, and Comfort asks only after your mother, at her first chance in the
   last 15 m.
+- A guest wishes what her first line says whose tests hold and whose question is allowed, or else to
+  pull. Her name and her place in the file make no difference. With the two lines that spell out
+  Comfort's habit, she always wishes what Comfort would.
 - A woman who is asked says each line of her answer on the beats that follow. If the match ends
   first, she finishes it in the replay's frames.
 - A match is won by the woman on whose side the ferry docked, and is otherwise a draw. It's called
   off only after 72 beats, and always hands out 2 points.
 
 Of the tournament:
-- Every pair plays exactly once from each bank, all on one canal, and nobody plays herself.
+- The entrants are the eight and then the guests, in order. Every pair plays exactly once from each
+  bank, all on one canal, and nobody plays herself.
+- A match depends only on the canal and its two women, whoever else is entered.
 - Each woman has one row in the standings, with her own wins, draws and losses, and 2 points for a
   win and 1 for a draw. The rows are in order of points, and equal points share a place.
 - The featured match is the first of the tournament's own records with the most changes of lead,
-  counted from the ferry's positions.
+  counted from the ferry's positions. If a woman is followed, that's among her own matches.
+- A woman's results have each rival in order of entry, with the verdicts of their two scored matches.
 
 Of the frames that the replay is drawn from:
 - They hold the match's beats unchanged and in order, with true counts of beats and of changes of
@@ -68,18 +116,26 @@ and indexes are checked at run time.
 ## What's only tested
 - **The picture.** Tests read the SVG back, frame by frame, and compare it with the record: the
   course, the canal, the dock, the wake, each woman's pose, rope, words and card, the captions and
-  the standings. They use generated matches, and samples of every ending. No habit has been seen to
-  last 72 beats, so that match is scripted.
+  the standings. They use generated matches, and samples of every ending. They also cover twelve
+  rows, 44 points, ten spectators and a ferry that drifts backward until dusk.
 - **The built command.** test/watch.py, which needs Python 3, referees the saved picture: it works
-  the course out again from the drawn currents and poses.
+  the course out again from the drawn currents and poses, and checks each guest's acts against her
+  lines.
+- **Reading the guests' file,** its complaints, and that a refusal leaves the picture alone.
+- **That a guest who spells out a habit plays its owner's whole match,** from either bank. That's
+  tried for all but Ngozi, as no measure says which questions a woman has been asked.
+- **That following a woman** finds her by name, and leaves the standings as they were.
 - **The printed report,** whose table is compared with where each ferry stopped.
 - **The words:** the small talk, the verdict with its margin, and that each caption is true in every
   frame that shows it.
 - **The rest of the characters' habits,** and that each plays the same from either bank.
 
-Nothing checks the artwork itself. The picture has been looked at only in Chromium.
+Nothing checks the artwork itself. The picture has been looked at only in Chromium, and not in
+Georgia, its first choice of font. Long names are squeezed to fit by an estimate of their width, so
+one with unusually wide symbols could still overrun its place.
 
 ## The code
-In src/, the game is `canal`, `manners`, `contestants`, `bout` and `tournament`. `small_talk` and
-`storyboard` turn a match's record into captioned frames, which `report` prints. The rest draw,
-from `poster` down. viewer.tests reads an SVG back, for the other tests.
+In src/, the game is `canal`, `manners`, `contestants`, `bout` and `tournament`. `guest_file` reads
+guests into a `lineup`, and `tactics` follows their lines. `small_talk` and `storyboard` turn a
+match's record into captioned frames, which `report` prints. The rest draw, from `poster` down.
+viewer.tests reads an SVG back, for the other tests.

@@ -18,3 +18,9 @@ echo 'guest Adjoa, who has thought of everything' > short.txt
 "$PROGRAM" --guests long.txt --follow Adjoa --out again.svg > long
 cmp short long
 cmp ferry.svg again.svg
+
+# The guest in README.md runs as written, and does as well as it says.
+sed -n '/^```$/,/^```$/p' "$(dirname "$0")/../README.md" | grep -v '^```$' > guests.txt
+"$PROGRAM" --guests guests.txt --follow Adjoa > followed
+grep -q '^2  Adjoa, who waits for a fresh rival ' followed
+grep -qxF 'Adjoa against Fatou: north drew, south won' followed
