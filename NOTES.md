@@ -1,7 +1,12 @@
 # Notes
 
 ## Open questions
-None.
+- **How many parts may a guest's `answer` have?** The ticket doesn't say. An answer takes 2, 3 or 4
+  beats by its topic, so fewer parts would free her early or leave her silent (rules 9 and 3), and
+  more would hold her longer or go unsaid (rules 9 and 13). For now, any other number is a bad line.
+- **Should a gist be marked as her author's words?** It's shown as a plain caption, as the ticket
+  asks, and nothing can tell whether it's a fair summary. So rule 8 takes it on trust, even if it
+  reads "The ferry has sunk."
 
 ## What must always hold
 1. The ferry answers only to ropes, current and its own momentum.
@@ -20,6 +25,9 @@ None.
 11. Following a woman changes no score, and her results are the matches that were scored.
 12. A run that's refused for its guests or for the name to follow prints no report, and leaves the
     picture alone.
+13. When a guest gives an answer of her own, every part that she was given to say is shown as written
+    and in order, and no other woman says it for her.
+14. A guest's own answers change only her words and her gists, and never a match or a score.
 
 ## Other rules
 - A woman leads when a beat ends with the ferry on her side of the center line, even in her field.
@@ -47,15 +55,22 @@ None.
 ## Other rules about guests
 - Guests are entered after the eight, in the file's order. That's the order of play, of tied rows
   and of a followed woman's results.
-- A guest's cloth, portrait and answers go by her place in the file. The gists of her answers are
-  "Rain is possible.", "The roof is holding." and "Her mother is well."
+- A guest's cloth and portrait go by her place in the file. So does her answer on a topic for which
+  she has no `answer`, and its gist is "Rain is possible.", "The roof is holding." or "Her mother is
+  well."
+- No gist is shown while both women are answering, so one that ends no later than her rival's goes
+  unreported. The commentary reports a gist even if it reads like the caption before it.
 - A character is what a reader sees as one, so a letter and its accents count once. A printable one
   is a letter, mark, number, punctuation mark, symbol or plain space.
 - Names that differ in case are different names. Two ways of encoding the same accented letters
   aren't, so only one can be entered. `--follow` takes the name just as the file has it.
 - The file is UTF-8, and may have a byte-order mark and CR LF. Other bytes make a bad line, except
   in a comment.
-- Tabs count as spaces at the ends of a line and between the words of a rule, where there may be
-  several. `guest NAME, who HABIT` has single spaces. A `#` later in a line doesn't start a comment.
+- Tabs count as spaces at the ends of a line, between the words of a rule, and around an answer's
+  topic and parts, where there may be several. `guest NAME, who HABIT` has single spaces. A `#` later
+  in a line doesn't start a comment.
+- A part of an answer may hold a colon, and keeps the spaces inside it. It can't hold a `|`.
 - A test's number may have a sign, and any number of digits.
 - In the picture, words that might overrun their place are squeezed, and never cut.
+- Words that are too wide for two rows of a speech bubble are set smaller, in up to three. A word is
+  broken, with no hyphen, only if that makes them fit better.
