@@ -11,10 +11,12 @@ pub table Weight | percent: Int {
 pub data Fit { length: Int? = none, adjust: Literal? = none }
 
 pub fn fit(words: Str, font_size: Int, weight: Weight, room: Int) -> Fit {
-  ems = unicode.nfd(words).char_list().sum(hundredths_of_an_em)
-  if ems * weight.percent * font_size <= room * 100 * 100 { return Fit {} }
+  if width(words) * weight.percent * font_size <= room * 100 * 100 { return Fit {} }
   Fit { length: room, adjust: "spacingAndGlyphs" }
 }
+
+// In hundredths of an em, in bold.
+pub fn width(words: Str) -> Int { unicode.nfd(words).char_list().sum(hundredths_of_an_em) }
 
 fn hundredths_of_an_em(character: Char) -> Int {
   match character {

@@ -1,6 +1,7 @@
 // A woman in the replay, with her rope and her words. The ferry's towing post is at x = 0.
 import markup
 import ./bout { Bout }
+import ./bubble
 import ./canal { Bank }
 import ./cloth { cream, ink }
 import ./figures { Grip, Pose }
@@ -64,7 +65,9 @@ pub fn draw(bout: Bout, bank: Bank, frames: [Frame], post: [Point]) -> Html {
   var bubbles = List<Html>()
   for at, frame in frames {
     words = small_talk.words(woman, frame.beat.acts.on(bank)) else continue
-    bubbles.push(motion.showing(List.filled_by(frames.size, each => each == at), bubble(words)))
+    bubbles.push(
+      motion.showing(List.filled_by(frames.size, each => each == at), bubble.draw(words))
+    )
   }
 
   """
@@ -92,30 +95,3 @@ fn rope(grip: Grip, bank: Bank, post: [Point]) -> Html {
     <g stroke='{cream}' stroke-width='4' stroke-dasharray='6 6'>{line}</g></g>
     """
 }
-
-fn bubble(words: Str) -> Html {
-  (first, second) = split_in_two(words)
-  lines: Html = if second is some(rest) {
-    "<tspan x='232' y='-104'>{first} </tspan><tspan x='232' y='-76'>{rest}</tspan>"
-  } else {
-    "<tspan x='232' y='-90'>{first}</tspan>"
-  }
-
-  """
-    <path d='M104-140H360q22 0 22 22V-80q0 22-22 22H104q-22 0-22-22V-100L36-108L82-120q2-20 22-20Z'
-      fill='#fff' stroke='{ink}' stroke-width='4'/>
-    <text class='speech' font-size='25' text-anchor='middle'>{lines}</text>
-    """
-}
-
-// Breaks a long line at the space that's nearest its middle.
-fn split_in_two(words: Str) -> (Str, Str?) {
-  if words.size <= 18 { return (words, none) }
-
-  spaces = List.filled_by(words.size, at => at).filter(at => words[at] == ' ')
-  middle = spaces.min_by(at => (2 * at - words.size).abs()) else return (words, none)
-  (words[..middle], words[middle + 1..])
-}
-
-expect split_in_two("She is well.") == ("She is well.", none)
-expect split_in_two("She asks after your mother.") == ("She asks after", "your mother.")

@@ -1,0 +1,86 @@
+// A speech bubble, which has room for any 34 characters. Its origin is at the speaker's feet.
+import markup
+import unicode
+import ./cloth { ink }
+import ./lettering
+
+// The width that a row of words may take.
+const room = 276
+
+// `baseline` is that of a single row, and `leading` is the distance from one row to the next.
+table Print | font_size: Int | baseline: Int | leading: Int {
+  large     | 25             | -90           | 28
+  small     | 20             | -92           | 24
+}
+
+pub fn draw(words: Str) -> Html {
+  (print, rows) = typeset(words)
+  var spans = List<Html>()
+  for at, row in rows {
+    y = print.baseline + print.leading * (2 * at + 1 - rows.size) / 2
+    fit = lettering.fit(row, print.font_size, :bold, room)
+    spans.push(
+      "<tspan x='232' y='{y}' textLength='{fit.length}' lengthAdjust='{fit.adjust}'>{row}</tspan>"
+    )
+  }
+
+  """
+    <path d='M104-140H360q22 0 22 22V-80q0 22-22 22H104q-22 0-22-22V-100L36-108L82-120q2-20 22-20Z'
+      fill='#fff' stroke='{ink}' stroke-width='4'/>
+    <text class='speech' font-size='{print.font_size}' text-anchor='middle' xml:space='{lettering.spacing(words)}'>{spans}</text>
+    """
+}
+
+// A row keeps the space that it was broken at, so the rows add up to the words.
+fn typeset(words: Str) -> (Print, List<Str>) {
+  rows = split_in_two(words)
+  if rows.all(row => lettering.width(row) <= capacity(:large)) { return (:large, rows) }
+  (:small, split_in_three(words))
+}
+
+// How much a row holds without being squeezed, in hundredths of an em.
+fn capacity(print: Print) -> Int { room * 100 / print.font_size }
+
+// A place between two characters, or at either end. `width` is that of all the words before it.
+data Gap { at: Size = 0, width: Int = 0, is_in_word: Bool = false }
+
+fn gaps(words: Str) -> List<Gap> {
+  var gaps: List<Gap> = [Gap {}]
+  for character in unicode.graphemes(words) {
+    last = gaps[gaps.size - 1]
+    at = last.at + character.size
+    width = last.width + lettering.width(character)
+    gaps.push(Gap { at, width, is_in_word: character != " " and at < words.size })
+  }
+
+  gaps
+}
+
+// Breaks a long line at the space that's nearest its middle.
+fn split_in_two(words: Str) -> List<Str> {
+  if unicode.grapheme_count(words) <= 18 { return [words] }
+
+  spaces = gaps(words).filter(gap => not gap.is_in_word and 0 < gap.at < words.size)
+  middle = spaces.min_by(gap => (2 * (gap.at - 1) - words.size).abs()) else return [words]
+  [words[..middle.at], words[middle.at..]]
+}
+
+// Tries every way. The best squeezes least, then breaks the fewest words, then has the fewest rows,
+// and then is the narrowest.
+fn split_in_three(words: Str) -> List<Str> {
+  places = gaps(words)
+  var ways = List<(Gap, Gap)>()
+  for at, first in places {
+    for second in places[at..] { ways.push((first, second)) }
+  }
+
+  whole = places[places.size - 1].width
+  (first, second) = ways.min_by(((first, second)) => {
+    widths = [first.width, second.width - first.width, whole - second.width]
+    widest = max(widths[0], max(widths[1], widths[2]))
+    broken_words = Int(first.is_in_word) + Int(second.is_in_word)
+    (max(widest, capacity(:small)), broken_words, widths.count(width => width > 0), widest)
+  }) else panic("even no words have a gap")
+
+  [words[..first.at], words[first.at..second.at], words[second.at..]].filter(row => row != "")
+}
