@@ -1,8 +1,9 @@
 // The eight strongwomen and their guests, each with one simple habit.
 import ./manners { Topic, Wish, Woman, fresh_jaw }
+import ./small_talk { Reply }
 import ./tactics { Condition, Rule }
 
-// A guest's place in the order of entry, which gives her a cloth, a face and her answers.
+// A guest's place in the order of entry, which gives her a cloth, a face and her usual answers.
 pub table Seat | id: Literal {
   first        | "first-guest"
   second       | "second-guest"
@@ -10,7 +11,13 @@ pub table Seat | id: Literal {
   fourth       | "fourth-guest"
 }
 
-pub data Guest { seat: Seat, name: Text, habit: Text, rules: List<Rule> = [] }
+pub data Guest {
+  seat: Seat,
+  name: Text,
+  habit: Text,
+  rules: List<Rule> = [],
+  answers: Map<Topic, Reply> = Map(),  // those that her author wrote
+}
 
 pub type Contestant =
   | akosua
@@ -70,7 +77,7 @@ pub fn Contestant.wish(self, view: View) -> Wish {
     }
   }
 
-  // A guest's name and seat make no difference to her play.
+  // A guest's name, seat and answers make no difference to her play.
   claim if self is :guest(guest) { result == tactics.wish(guest.rules, view) }
 
   if self is :guest(guest) { return tactics.wish(guest.rules, view) }

@@ -2,19 +2,30 @@
 
 const names: List<Text> = ["Adjoa", "Efua", "Nkechi", "Wanjiru"]
 
-pub fn guest(seat: Seat, rules: [Rule] = []) -> Contestant {
-  :guest(Frozen.of(Guest { seat, name: names[Int(seat)], habit: "came {seat}", rules }))
+// An answer of a guest's own, none of whose parts is in any other answer.
+pub fn written_for(seat: Seat, topic: Topic) -> Reply {
+  Reply {
+    gist: "The {seat} guest on the {topic}.",
+    lines: List.filled_by(topic.answer_beats, at => "Part {at + 1} of the {seat} {topic}."),
+  }
+}
+
+// She has her own answer on each of `topics`.
+pub fn guest(seat: Seat, rules: [Rule] = [], topics: [Topic] = []) -> Contestant {
+  answers = Map.of(topics, topic => (topic, written_for(seat, topic)))
+  :guest(Frozen.of(Guest { seat, name: names[Int(seat)], habit: "came {seat}", rules, answers }))
 }
 
 pub fn the_twelve() -> List<Contestant> { the_eight + Seat.all.map(seat => guest(seat)) }
 
 type Place = Int where 0 <= it < 12
 
-// Any two of twelve women, or one and her double. The guests among them have any rules.
-pub data Pairing { north: Place, south: Place, rules: [List<Rule>; 4] }
+// Any two of twelve women, or one and her double. The guests among them have any rules, and their
+// own answers on any topics.
+pub data Pairing { north: Place, south: Place, rules: [List<Rule>; 4], topics: [List<Topic>; 4] }
 
 pub fn Pairing.rivals(self) -> manners.Pair<Contestant> {
-  women = the_eight + Seat.all.map(seat => guest(seat, @rules[Int(seat)]))
+  women = the_eight + Seat.all.map(seat => guest(seat, @rules[Int(seat)], @topics[Int(seat)]))
   manners.Pair { north: women[@north], south: women[@south] }
 }
 

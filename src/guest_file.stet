@@ -2,6 +2,7 @@
 import unicode
 import ./lineup { Lineup, Refusal }
 import ./manners { Topic, Wish }
+import ./small_talk { Reply }
 import ./tactics { Condition, Measure, Relation, Rule }
 
 // `number` counts every line, from 1.
@@ -30,6 +31,7 @@ fn read_line(edit lineup: Lineup, bytes: [u8]) {
 
   line = bytes.utf8() else fail Mistake { problem: "it isn't UTF-8 text" }
   words = line.words().list()
+  if words[0] == "answer" { return read_answer(edit lineup, line.trim_prefix("answer")) }
   if words[0] != "guest" { return lineup.add_rule(rule(words)) }
 
   (name, some(habit)) = (line.strip_prefix("guest ") else "").cut_text(", who ")
@@ -37,15 +39,24 @@ fn read_line(edit lineup: Lineup, bytes: [u8]) {
   lineup.enter(name, habit)
 }
 
+// Reads the rest of the line, such as " weather: Rain is due. | At four. | It has been told."
+fn read_answer(edit lineup: Lineup, rest: Str) {
+  (word, some(said)) = rest.cut(':')
+    else fail Mistake { problem: "expected a colon after the topic" }
+  parts: List<Text> = said.split('|').map(part => part.trim())
+  lineup.add_answer(topic(word.trim()), Reply { gist: parts[0], lines: parts[1..] })
+}
+
+fn topic(word: Str?) -> Topic {
+  Topic.from_name(word else "") else fail expected("weather, roof or mother", word)
+}
+
 fn rule(words: [Str]) -> Rule {
   wish: Wish = match words[0] {
     "pull" => :pull
     "rest" => :rest
-    "ask" => :ask(
-      Topic.from_name(words.get(1) else "")
-        else fail expected("weather, roof or mother", words.get(1))
-    )
-    else => fail expected("guest, pull, rest or ask", words[0])
+    "ask" => :ask(topic(words.get(1)))
+    else => fail expected("guest, answer, pull, rest or ask", words[0])
   }
 
   // Each test takes three words, and comes after a "when" or an "and".

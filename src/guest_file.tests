@@ -1,3 +1,4 @@
+import sim
 import ./contestants { Guest }
 import ./lineup { Party }
 
@@ -23,7 +24,15 @@ fn complaint(file: [u8]) -> Text? {
 test "any lineup reads back from the file that spells it out" (party: Party) {
   lineup = party.lineup()
   lines = lineup.guests.flat_map(guest => {
-    ["guest {guest.name}, who {guest.habit}"] + guest.rules.map(written)
+    var own = guest.rules.map(written)
+    for topic, reply in guest.answers {
+      own.insert(
+        Sim.below(own.size + 1),
+        "answer {topic}: {reply.gist} | {reply.lines.join(" | ")}",
+      )
+    }
+
+    ["guest {guest.name}, who {guest.habit}"] + own
   })
 
   expect parse(lines.join(each("\n", "\r\n", " \n\n  # A comment\n\t"))).guests == lineup.guests
@@ -46,6 +55,17 @@ test "a name and a habit are kept as written, and a rule may have more spaces" {
     ]
 }
 
+test "the spaces around a part are ignored, and all else in it is kept" {
+  line = each(
+    "answer roof:It: left.|#1  roof|answer roof: x|<&>",
+    " answer \t roof :  It: left. |\t#1  roof  | answer roof: x\t| <&> \r",
+  )
+
+  expect parse("guest A, who pulls\n{line}\n").guests[0].answers == Map.of_pairs([
+    (Topic.roof, Reply { gist: "It: left.", lines: ["#1  roof", "answer roof: x", "<&>"] }),
+  ])
+}
+
 test "a file may have no guests" {
   expect parse(each("", "\n \n", "# Nobody yet\n")).guests == []
 }
@@ -60,8 +80,8 @@ test "a number may have a sign, and any number of digits" {
 test "a bad line is named, with what's wrong" {
   measures = "expected beat, jaw, rival-jaw, owed, to-go, lead or current"
   (line, problem) = each(
-    ("shove", "expected guest, pull, rest or ask, but found \"shove\""),
-    ("Pull", "expected guest, pull, rest or ask, but found \"Pull\""),
+    ("shove", "expected guest, answer, pull, rest or ask, but found \"shove\""),
+    ("Pull", "expected guest, answer, pull, rest or ask, but found \"Pull\""),
     ("ask", "expected weather, roof or mother, but the line ends"),
     ("ask salary", "expected weather, roof or mother, but found \"salary\""),
     ("pull # hard", "expected \"when\" or the end of the line, but found \"#\""),
@@ -80,6 +100,19 @@ test "a bad line is named, with what's wrong" {
     ("guest Efua, who ", "expected \"guest NAME, who HABIT\""),
     ("guest Efua Ama, who pulls", "{Refusal.bad_name.message}"),
     ("guest Adjoa, who is back", "{Refusal.name_taken.message}"),
+    ("answer", "expected a colon after the topic"),
+    ("answer weather Rain. | It will. | Soon.", "expected a colon after the topic"),
+    (
+      "answer father: He is well. | Yes. | Very.",
+      "expected weather, roof or mother, but found \"father\"",
+    ),
+    ("answer : Rain. | It will. | Soon.", "expected weather, roof or mother, but found \"\""),
+    ("answer weather:", "{Refusal.bad_part.message}"),
+    ("answer weather: | It will. | Soon.", "{Refusal.bad_part.message}"),
+    ("answer weather: Rain. | It will. | Soon. |", "{Refusal.bad_part.message}"),
+    ("answer weather: Rain.", "{Refusal.wrong_length.message}"),
+    ("answer weather: Rain. | It will.", "{Refusal.wrong_length.message}"),
+    ("answer weather: Rain. | It will. | Soon. | Or later.", "{Refusal.wrong_length.message}"),
   )
 
   expect complaint("# A slip\nguest Adjoa, who pries\n\n{line}\nshove\n") == "4: {problem}"
@@ -98,7 +131,16 @@ test "bytes that aren't UTF-8 make a bad line, except in a comment" {
 }
 
 test "any bytes are either read or refused at one of their lines" (bytes: [u8]) {
-  file = concat([each("", "guest ", "guest A, who pulls\npull when "), bytes])
+  file = concat([
+    each(
+      "",
+      "guest ",
+      "guest A, who pulls\npull when ",
+      "guest A, who pulls\nanswer ",
+      "guest A, who pulls\nanswer roof:",
+    ),
+    bytes,
+  ])
   _ = parse(file) catch e {
     expect 1 <= e.number <= file.split('\n').count()
     return

@@ -1,6 +1,8 @@
 // Who is entered: the eight, and then up to four guests.
 import unicode
 import ./contestants { Contestant, Guest, Seat, the_eight }
+import ./manners { Topic }
+import ./small_talk { Reply }
 import ./tactics { Rule }
 
 pub table Refusal | message: Str {
@@ -9,6 +11,10 @@ pub table Refusal | message: Str {
   name_taken      | "another woman has that name"
   bad_habit       | "a habit is 1 to 34 printable characters"
   no_guest        | "a rule can't come before the first guest"
+  no_speaker      | "an answer can't come before the first guest"
+  answered        | "she already has an answer on that topic"
+  bad_part        | "each part of an answer is 1 to 34 printable characters"
+  wrong_length    | "an answer is a gist and then 2 parts for weather, 3 for roof or 4 for mother"
 }
 
 pub type Lineup { pub readonly guests: List<Guest> = [] }
@@ -38,6 +44,21 @@ fn is_printable(words: Str, max_characters: Int) -> Bool {
 pub fn Lineup.add_rule(edit self, take rule: Rule) {
   if @guests.is_empty() { fail Refusal.no_guest }
   @guests[@guests.size - 1].rules.push(rule)
+}
+
+// So is the answer. It has to fill the beats that any woman's would, since a shorter one would
+// free her sooner, and the end of a longer one would go unsaid.
+pub fn Lineup.add_answer(edit self, topic: Topic, take reply: Reply) {
+  if @guests.is_empty() { fail Refusal.no_speaker }
+
+  edit guest = @guests[@guests.size - 1]
+  if guest.answers.has(topic) { fail Refusal.answered }
+  if not is_printable(reply.gist, 34) or not reply.lines.all(line => is_printable(line, 34)) {
+    fail Refusal.bad_part
+  }
+
+  if reply.lines.size != topic.answer_beats { fail Refusal.wrong_length }
+  guest.answers[topic] = reply
 }
 
 // Everyone, in order of entry.

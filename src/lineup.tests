@@ -1,11 +1,15 @@
-// Up to four guests, with any rules.
-pub data Party { habits: List<List<Rule>> } where habits.size <= 4
+// Up to four guests, with any rules, and their own answers on any topics.
+pub data Party { habits: List<List<Rule>>, topics: [List<Topic>; 4] = [[], [], [], []] }
+  where habits.size <= 4
 
 pub fn Party.lineup(self) -> Lineup {
   var lineup = Lineup()
   for at, rules in @habits {
     lineup.enter(["Adjoa", "Efua", "Nkechi", "Wanjiru"][at], "came {Seat.all[at]}")
     for rule in rules { lineup.add_rule(rule) }
+    for topic in Set.of(@topics[at]) {
+      lineup.add_answer(topic, contestants.written_for(Seat.all[at], topic))
+    }
   }
 
   lineup
@@ -17,11 +21,11 @@ fn entering(women: [(Str, Str)]) -> List<Text> {
   lineup.entrants()[8..].map(woman => "{woman.title()}/{woman.habit()}")
 }
 
-test "guests come after the eight, in order, each with her own rules" (party: Party) {
+test "guests come after the eight, in order, each with her own rules and answers" (party: Party) {
   entrants = party.lineup().entrants()
   expect entrants[..8] == the_eight and entrants.size == 8 + party.habits.size
   for at, rules in party.habits {
-    expect entrants[8 + at] == contestants.guest(Seat.all[at], rules)
+    expect entrants[8 + at] == contestants.guest(Seat.all[at], rules, party.topics[at])
   }
 }
 
@@ -51,4 +55,39 @@ test "no two women have the same name, however it's encoded" {
 test "a habit is 1 to 34 printable characters" {
   expect entering([("A", "é".repeat(34)), ("B", "x"), ("C", "waits,  then <asks>")]).size == 3
   expect entering([("A", each("", "x".repeat(35), "a\tb", "a\u{0}"))]) fails Refusal.bad_habit
+}
+
+// Gives a guest an answer, whose first part is its gist.
+fn answering(topic: Topic, parts: [Text]) -> Reply? {
+  var lineup = Party { habits: [[]] }.lineup()
+  lineup.add_answer(topic, Reply { gist: parts[0], lines: parts[1..] })
+  lineup.guests[0].answers.get(topic)
+}
+
+test "an answer is a gist, and a part for each beat that any woman's takes" {
+  (topic, beats) = each((Topic.weather, 2), (Topic.roof, 3), (Topic.mother, 4))
+  parts: List<Text> = List.filled(1 + each(0..=6), "Well.")
+  if parts.size == 1 + beats {
+    expect answering(topic, parts) == Reply { gist: "Well.", lines: parts[1..] }
+  } else {
+    expect answering(topic, parts) fails Refusal.wrong_length
+  }
+}
+
+test "each part of an answer, and its gist, is 1 to 34 printable characters" {
+  var parts: List<Text> = ["A", "B", "C", "D"]
+  at = each(0..4)
+  parts[at] = each("x", "W".repeat(34), "o\u{323}\u{300}".repeat(34), "waits,  then <asks>")
+  expect answering(:roof, parts) == Reply { gist: parts[0], lines: parts[1..] }
+
+  parts[at] = each("", "x".repeat(35), "a\tb", "a\u{0}", "\u{202e}a")
+  expect answering(:roof, parts) fails Refusal.bad_part
+}
+
+test "an answer needs a guest who has none on its topic" {
+  topic = each(Topic.all)
+  reply = contestants.written_for(:second, topic)
+  var nobody = Lineup(), answered = Party { habits: [[]], topics: [[topic], [], [], []] }.lineup()
+  expect nobody.add_answer(topic, reply) fails Refusal.no_speaker
+  expect answered.add_answer(topic, reply) fails Refusal.answered
 }

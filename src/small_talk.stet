@@ -21,6 +21,16 @@ table question(topic: Topic) -> Text {
 }
 
 pub fn reply(speaker: Contestant, topic: Topic) -> Reply {
+  own_reply(speaker, topic) else usual_reply(speaker, topic)
+}
+
+// The answer that a guest's author wrote for her, if there is one.
+fn own_reply(speaker: Contestant, topic: Topic) -> Reply? {
+  :guest(guest) = speaker else return none
+  guest.answers.get(topic)
+}
+
+fn usual_reply(speaker: Contestant, topic: Topic) -> Reply {
   (gist, lines) = match topic {
     :weather => on_the_weather(speaker)
     :roof => on_her_roof(speaker)

@@ -1,4 +1,4 @@
-import ./contestants { Seat, guest, the_twelve }
+import ./contestants { Seat, guest, the_twelve, written_for }
 import ./manners { Line }
 
 test "a reply has one line for each beat of the answer" {
@@ -24,8 +24,14 @@ test "the words of an act are the speaker's own, a line at a time" {
   expect words(:zainab, each(Act.pull, :rest)) is none
 }
 
-test "every guest's answers have the same three gists" {
+test "every guest's usual answers have the same three gists" {
   speaker = guest(each(Seat.all))
   expect Topic.all.map(topic => reply(speaker, topic).gist)
     == ["Rain is possible.", "The roof is holding.", "Her mother is well."]
+}
+
+test "a guest gives her own answer where she has one, and otherwise her usual one" {
+  (seat, own, topic) = (each(Seat.all), each(Topic.all), each(Topic.all))
+  expect reply(guest(seat, topics: [own]), topic)
+    == if topic == own { written_for(seat, topic) } else { reply(guest(seat), topic) }
 }

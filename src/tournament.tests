@@ -65,7 +65,10 @@ test "entering a guest changes no match between two others, nor their order" (
   party: Party,
 ) {
   if party.habits.is_empty() { return }
-  before = Tournament.play(canal, Party { habits: party.habits[..party.habits.size - 1] }.lineup())
+  before = Tournament.play(
+    canal,
+    Party { ..party, habits: party.habits[..party.habits.size - 1] }.lineup(),
+  )
   after = Tournament.play(canal, party.lineup())
   newcomer = after.entrants[after.entrants.size - 1]
   expect after.bouts.filter(played => Bank.all.all(bank => played.rivals.on(bank) != newcomer))
