@@ -1,5 +1,6 @@
 // These tests run the real main on a simulated machine.
 import server/scenarios { CommandResult, read_file, run_command, write_file }
+import ./viewer
 
 fn with_tool(scene: fn()) { scenarios.run(main, autostart: false, scene) }
 
@@ -359,4 +360,234 @@ test "four guests play, and a followed woman's match can last until dusk" with s
       72  The ladies are thanked.
 
     """)
+}
+
+const adjoa_on_her_roof: Str = """
+  guest Adjoa, who waits for a fresh rival
+  answer roof: The roof has left. | It was a good roof. | The wind thought so too. | We have the sky now.
+  ask mother when to-go < 1600 and rival-jaw > 5
+  ask roof when to-go < 3000
+  pull when owed > 0
+  rest when jaw < 8 and to-go > 900
+
+  """
+
+test "a guest's own gist takes the place of the usual one" with scenarios {
+  expect_report("--guests guests.txt --follow Adjoa", adjoa_on_her_roof, """
+                                                        Won  Drawn  Lost  Points
+    1  Comfort, who asks after your mother at the dock   13      1     2      27
+    2  Adjoa, who waits for a fresh rival                 9      2     5      20
+    3  Fatou, who does everything on schedule             8      3     5      19
+    3  Philomena, who saves herself for later             9      1     6      19
+    5  Yaa, who asks when the current is hers             8      1     7      17
+    6  Ngozi, who returns every question                  8      0     8      16
+    7  Zainab, who turns sociable when losing             5      1    10      11
+    8  Akosua, who never speaks                           4      1    11       9
+    9  Bisi, who asks everything at once                  3      0    13       6
+
+    Adjoa against Akosua: north drew, south won
+    Adjoa against Comfort: north lost, south lost
+    Adjoa against Bisi: north won, south won
+    Adjoa against Ngozi: north lost, south lost
+    Adjoa against Fatou: north drew, south won
+    Adjoa against Zainab: north won, south won
+    Adjoa against Philomena: north won, south lost
+    Adjoa against Yaa: north won, south won
+
+    Adjoa (north bank) against Zainab (south bank), with 6 changes of lead
+       0  The ladies take their ropes. The ferry is ready.
+       0  Nothing is said.
+       1  The ferry inclines toward Adjoa.
+       7  The ferry now favors Zainab.
+      14  The ferry has gone back to Adjoa.
+      15  Zainab consults Adjoa about the weather.
+      17  Rain is possible.
+      18  Zainab inquires about Adjoa's roof.
+      20  The roof has left.
+      22  On reflection, the ferry prefers Zainab.
+      24  The conversation lapses.
+      29  Both ladies ask at once. Adjoa has the ferry for the time being.
+      31  Both answer in full. Neither is listening.
+      32  The ferry has entered a field.
+      33  Her mother is well.
+      35  Adjoa asks after Zainab's mother. The ferry has rejoined the canal.
+      37  Her mother is well, and watching.
+      38  The ferry now favors Zainab.
+      42  There is a companionable silence. The ferry has gone back to Adjoa.
+      43  The ferry has docked on Adjoa's side, by 1.23 m.
+      43  The ladies are thanked.
+
+    """)
+}
+
+test "she says her parts in her bubble, on the beats after she's asked" with scenarios {
+  with_tool(() => {
+    write_file("guests.txt", adjoa_on_her_roof)
+    expect run_command("--guests guests.txt --follow Adjoa").exit_code == 0
+    picture = read_file("ferry.svg") else panic("there's no picture")
+
+    // The match has 43 beats, with two frames before it and four after.
+    shapes = viewer.read(picture, 49)
+    shown = ["south", "north", "talk"].map(name => viewer.find(shapes, name, "text"))
+    expect [20, 21, 22, 23].map(frame => shown.map(texts => viewer.texts(texts, frame))) == [
+      [["Did you get your roof seen to?"], [], ["Zainab inquires about Adjoa's roof."]],
+      [[], ["It was a good roof."], ["Zainab inquires about Adjoa's roof."]],
+      [[], ["The wind thought so too."], ["The roof has left."]],
+      [[], ["We have the sky now."], ["The roof has left."]],
+    ]
+  })
+}
+
+test "an answer may stand among her rules, and her other answers are the usual ones"
+    with scenarios {
+  guests = [
+    "guest Adjoa, who waits for a fresh rival\n",
+    "ask mother when to-go < 1600 and rival-jaw > 5\n",
+    "  answer mother:Her mother is <mayor> & well: née.|She is well.|She stood for mayor.|Nobody dared to vote for the goat.|It was #1 in the polls.  \n",
+    "ask roof when to-go < 3000\n",
+    "pull when owed > 0\n",
+    "answer weather:   Her hat expects rain.   |  My hat says so.  |  It is a serious hat.\n",
+    "rest when jaw < 8 and to-go > 900\n",
+  ]
+
+  expect_report("--guests guests.txt --follow Adjoa", guests.join(""), """
+                                                        Won  Drawn  Lost  Points
+    1  Comfort, who asks after your mother at the dock   13      1     2      27
+    2  Adjoa, who waits for a fresh rival                 9      2     5      20
+    3  Fatou, who does everything on schedule             8      3     5      19
+    3  Philomena, who saves herself for later             9      1     6      19
+    5  Yaa, who asks when the current is hers             8      1     7      17
+    6  Ngozi, who returns every question                  8      0     8      16
+    7  Zainab, who turns sociable when losing             5      1    10      11
+    8  Akosua, who never speaks                           4      1    11       9
+    9  Bisi, who asks everything at once                  3      0    13       6
+
+    Adjoa against Akosua: north drew, south won
+    Adjoa against Comfort: north lost, south lost
+    Adjoa against Bisi: north won, south won
+    Adjoa against Ngozi: north lost, south lost
+    Adjoa against Fatou: north drew, south won
+    Adjoa against Zainab: north won, south won
+    Adjoa against Philomena: north won, south lost
+    Adjoa against Yaa: north won, south won
+
+    Adjoa (north bank) against Zainab (south bank), with 6 changes of lead
+       0  The ladies take their ropes. The ferry is ready.
+       0  Nothing is said.
+       1  The ferry inclines toward Adjoa.
+       7  The ferry now favors Zainab.
+      14  The ferry has gone back to Adjoa.
+      15  Zainab consults Adjoa about the weather.
+      17  Her hat expects rain.
+      18  Zainab inquires about Adjoa's roof.
+      20  The roof is holding.
+      22  On reflection, the ferry prefers Zainab.
+      24  The conversation lapses.
+      29  Both ladies ask at once. Adjoa has the ferry for the time being.
+      31  Both answer in full. Neither is listening.
+      32  The ferry has entered a field.
+      33  Her mother is <mayor> & well: née.
+      35  Adjoa asks after Zainab's mother. The ferry has rejoined the canal.
+      37  Her mother is well, and watching.
+      38  The ferry now favors Zainab.
+      42  There is a companionable silence. The ferry has gone back to Adjoa.
+      43  The ferry has docked on Adjoa's side, by 1.23 m.
+      43  The ladies are thanked.
+
+    """)
+}
+
+test "each of two guests has her own answers, and not the other's" with scenarios {
+  guests = """
+    guest Efua, who opens with the weather
+    ask weather when beat > 3
+    ask roof when beat > 14
+    rest when jaw < 7
+    answer weather: Efua has ordered sun. | I have ordered sun. | It is coming by ferry.
+    answer roof: Efua has two roofs. | I have two. | One is for best. | It stays indoors.
+
+    guest Nkechi, who lets you go first
+    answer weather: Nkechi blames the moon. | It is the moon. | I have written to it.
+    ask weather when beat > 9
+    ask roof when beat > 22
+    rest when jaw < 7
+
+    """
+
+  expect_report("--seed 17 --guests guests.txt --follow Nkechi", guests, """
+                                                        Won  Drawn  Lost  Points
+    1  Akosua, who never speaks                          11      0     7      22
+    2  Comfort, who asks after your mother at the dock    9      3     6      21
+    3  Yaa, who asks when the current is hers            10      0     8      20
+    4  Ngozi, who returns every question                  9      1     8      19
+    5  Fatou, who does everything on schedule             7      4     7      18
+    5  Efua, who opens with the weather                   9      0     9      18
+    7  Philomena, who saves herself for later             8      1     9      17
+    7  Nkechi, who lets you go first                      8      1     9      17
+    9  Bisi, who asks everything at once                  7      0    11      14
+    9  Zainab, who turns sociable when losing             7      0    11      14
+
+    Nkechi against Akosua: north lost, south lost
+    Nkechi against Comfort: north drew, south lost
+    Nkechi against Bisi: north won, south won
+    Nkechi against Ngozi: north won, south won
+    Nkechi against Fatou: north lost, south won
+    Nkechi against Zainab: north lost, south won
+    Nkechi against Philomena: north won, south lost
+    Nkechi against Yaa: north lost, south lost
+    Nkechi against Efua: north lost, south won
+
+    Efua (north bank) against Nkechi (south bank), with 6 changes of lead
+       0  The ladies take their ropes. The ferry is ready.
+       0  Nothing is said.
+       1  The ferry inclines toward Nkechi.
+       4  Efua consults Nkechi about the weather.
+       6  Nkechi blames the moon.
+       9  The conversation lapses.
+      10  Nkechi consults Efua about the weather. The ferry now favors Efua.
+      12  Efua has ordered sun.
+      14  The ferry has gone back to Nkechi.
+      15  Efua inquires about Nkechi's roof.
+      17  The roof is holding.
+      21  There is a companionable silence.
+      23  Nkechi inquires about Efua's roof. On reflection, the ferry prefers Efua.
+      25  Efua has two roofs.
+      28  Nkechi has the ferry for the time being.
+      29  Both ladies have their mouths full.
+      38  The ferry now favors Efua.
+      41  Nothing is said. The ferry has docked on Nkechi's side, by 12 cm.
+      41  The ladies are thanked.
+
+    """)
+}
+
+test "a faulty answer is refused, as any bad line is" with scenarios {
+  guest = "guest Adjoa, who waits for a fresh rival\n"
+  roof = "answer roof: The roof has left. | It was a good roof. | The wind thought so too. | We have the sky now.\n"
+  bad_part = "each part of an answer is 1 to 34 printable characters"
+  (guests, message) = each(
+    (
+      "{guest}answer father: He is well. | He is well. | He is indoors.\n",
+      "line 2: expected weather, roof or mother, but found \"father\"",
+    ),
+    (
+      "# Two roofs\n{guest}{roof}rest when jaw < 8\n\nanswer roof: The roof is back. | It came back. | We did not ask. | It seems tired.\n",
+      "line 6: she already has an answer on that topic",
+    ),
+    (
+      "{guest}rest when jaw < 8\nanswer roof: The roof has left. | It was a good roof. |   | We have the sky now.\n",
+      "line 3: {bad_part}",
+    ),
+    (
+      "{guest}{roof}pull\nanswer weather: Rain is overdue. | It has looked like rain since June. | It is only looking.\n",
+      "line 4: {bad_part}",
+    ),
+    ("\n{roof}{guest}", "line 2: an answer can't come before the first guest"),
+    (
+      "{guest}answer mother: She is well. | Fine.\n",
+      "line 2: an answer is a gist and then 2 parts for weather, 3 for roof or 4 for mother",
+    ),
+  )
+
+  expect_refusal("--guests guests.txt", guests, 2, message)
 }
