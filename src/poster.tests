@@ -7,6 +7,7 @@ import ./tactics { Rule }
 import ./tournament { Standing }
 import ./viewer { Shape }
 import ./manners { Act, Pair }
+import ./small_talk { Reply }
 import ./storyboard
 
 fn after(text: Str, mark: Str) -> Str {
@@ -95,12 +96,14 @@ test "everything that the poster refers to is defined in it, once" (seed: Int, p
   }
 }
 
-// The texts of a match between two guests, in which north asks a question, and of the standings.
-fn texts_about(north: Str, south: Str, habit: Str) -> List<Shape> {
+// The texts of a match between two guests, and of the standings. North asks a question, and south
+// answers it with `said` for the gist and for every line.
+fn texts_about(north: Str, south: Str, habit: Str, said: Str = "Well.") -> List<Shape> {
   var lineup = Lineup()
   lineup.enter(north, habit)
   lineup.add_rule(Rule { wish: :ask(:mother) })
   lineup.enter(south, habit)
+  lineup.add_answer(:mother, Reply { gist: said, lines: [said, said, said, said] })
 
   entrants = lineup.entrants()
   played = bout.play(Canal.from_seed(388), Pair { north: entrants[8], south: entrants[9] })
@@ -131,6 +134,20 @@ test "a name and a habit are shown as written, whatever markup they look like" {
   expect texts.count(shape => shape.text == "10. Adébísí") == 1
   expect texts.count(shape => shape.text == habit and shape.attribute("xml:space") == "preserve")
     == 2
+}
+
+test "a gist and four parts are shown as written, whatever markup they look like" {
+  said = "She is  </tspan>&amp; 'so'  \"on\""
+  shown = texts_about("Ama", "Efua", "pulls", said).filter(shape => shape.text == said)
+  expect shown.map(shape => shape.attribute("class"))
+    == ["speech", "speech", "speech", "speech", "talk"]
+  expect shown.all(shape => shape.attribute("xml:space") == "preserve")
+}
+
+test "the widest gist is squeezed into the caption" {
+  texts = texts_about("Ama", "Efua", "pulls", "W".repeat(34))
+  caption = viewer.only(texts.filter(shape => shape.is_in("talk") and shape.text.starts_with("WW")))
+  expect caption.attribute("textLength") == "1100"
 }
 
 test "nothing about the eight needs squeezing" (seed: Int) {

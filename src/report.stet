@@ -32,7 +32,10 @@ fn commentary(bout: Bout) -> Text {
   var text = "", shown = Caption { talk: "", ferry: "" }
   for frame in storyboard.frames(bout) {
     var news = List<Text>()
-    if frame.caption.talk != shown.talk { news.push(frame.caption.talk) }
+    if frame.caption.talk != shown.talk or frame.caption.is_gist != shown.is_gist {
+      news.push(frame.caption.talk)
+    }
+
     if frame.caption.ferry != shown.ferry { news.push(frame.caption.ferry) }
     if not news.is_empty() {
       text.add("{"{frame.played}".pad_start(4)}  {news.join(" ")}\n")

@@ -1,7 +1,9 @@
 // These read the printed report back.
 import ./bout { samples }
 import ./canal { Canal }
+import ./guest_file
 import ./lineup { Party }
+import ./manners { Pair }
 
 // A woman's wins, draws and losses, from where each ferry stopped.
 fn tally(tournament: Tournament, woman: Contestant) -> (Int, Int, Int) {
@@ -73,4 +75,18 @@ test "the commentary has each caption once, after the number of beats played by 
       43  The ladies are thanked.
 
     """
+}
+
+// Bisi asks all three questions of a guest with these lines.
+fn commentary_on(lines: Str) -> Text {
+  guest = guest_file.parse("guest Ama, who pulls\n{lines}").entrants()[8]
+  commentary(bout.play(Canal.from_seed(388), Pair { north: :bisi, south: guest }))
+}
+
+test "a gist is reported when the usual one is, even if it reads like the caption before or after" {
+  gist = each("She is fine.", "Bisi asks after Ama's mother.", "Nothing is said.")
+  usual = commentary_on("")
+  expect usual.count("Her mother is well.") == 1
+  expect commentary_on("answer mother: {gist} | a | b | c | d")
+    == usual.replace("Her mother is well.", gist)
 }

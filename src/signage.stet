@@ -40,7 +40,7 @@ pub fn captions(bout: Bout, frames: [Frame], followed: Contestant?) -> Html {
 
 fn caption(class: Literal, y: Int, sentence: Str) -> Html {
   fit = lettering.fit(sentence, 36, :normal, 1100)
-  "<text class='{class}' x='574' y='{y}' textLength='{fit.length}' lengthAdjust='{fit.adjust}'>{sentence}</text>"
+  "<text class='{class}' x='574' y='{y}' textLength='{fit.length}' lengthAdjust='{fit.adjust}' xml:space='{lettering.spacing(sentence)}'>{sentence}</text>"
 }
 
 // A card of 232 by 76, with a tooth for each pull that's left in her jaw, and her unasked

@@ -2,6 +2,7 @@
 // the beats as they were played, and then a still ending in which any answer is finished.
 import ./bout { Beat, Bout, State, crossings, lead_changes }
 import ./canal { Bank, Vector }
+import ./contestants { Contestant }
 import ./manners { Act, Pair, Topic, is_polite, turn_after_match }
 import ./small_talk
 
@@ -9,7 +10,7 @@ pub const opening_frames = 2
 const closing_frames = 4
 
 // A caption has a sentence on the conversation and one on the ferry. Each stays up while it's true.
-pub data Caption { talk: Text, ferry: Text }
+pub data Caption { talk: Text, ferry: Text, is_gist: Bool = false }
 
 // `played` counts the match's beats that were over when this frame began.
 pub data Frame { beat: Beat, played: Size, lead_changes: Int, caption: Caption }
@@ -52,7 +53,7 @@ pub fn frames(bout: Bout) -> List<Frame> {
       ferry = news
     }
 
-    caption = Caption { talk: talk[at], ferry }
+    caption = Caption { talk: talk[at].sentence, ferry, is_gist: talk[at].is_gist }
     frames.push(Frame { beat, played, lead_changes: changes, caption })
   }
 
@@ -158,8 +159,17 @@ const lulls: List<Text> = [
   mouths_full,
 ]
 
-fn talk_captions(bout: Bout, beats: [Beat]) -> List<Text> {
-  var captions = List<Text>(), caption = "The ladies take their ropes."
+// A guest's gist may read just like another sentence, so the words alone can't tell them apart.
+data Talk { sentence: Text, is_gist: Bool = false }
+
+fn remark(sentence: Str) -> Talk { Talk { sentence } }
+
+fn gist(speaker: Contestant, topic: Topic) -> Talk {
+  Talk { sentence: small_talk.reply(speaker, topic).gist, is_gist: true }
+}
+
+fn talk_captions(bout: Bout, beats: [Beat]) -> List<Talk> {
+  var captions = List<Talk>(), caption = remark("The ladies take their ropes.")
   var silent_beats = 0, lull_count = 0
   for at, beat in beats {
     is_silent = not beat.acts.north.is_talk() and not beat.acts.south.is_talk()
@@ -168,12 +178,13 @@ fn talk_captions(bout: Bout, beats: [Beat]) -> List<Text> {
     if talk_news(bout, beat.acts) is some(news) {
       caption = news
     } else if at == beats.size - closing_frames + 1 {
-      caption = "The ladies are thanked."
+      caption = remark("The ladies are thanked.")
     } else if silent_beats == 3 and not is_over {
-      caption = lulls[lull_count % lulls.size]
+      caption = remark(lulls[lull_count % lulls.size])
       lull_count += 1
-    } else if (caption == both_answering and is_silent) or (caption == mouths_full and is_over) {
-      caption = nothing_said
+    } else if (caption == remark(both_answering) and is_silent)
+        or (caption == remark(mouths_full) and is_over) {
+      caption = remark(nothing_said)
     }
 
     captions.push(caption)
@@ -183,16 +194,16 @@ fn talk_captions(bout: Bout, beats: [Beat]) -> List<Text> {
 }
 
 // The gist of an answer waits for its second line, which leaves time to read about the question.
-fn talk_news(bout: Bout, acts: Pair<Act>) -> Text? {
+fn talk_news(bout: Bout, acts: Pair<Act>) -> Talk? {
   north = bout.rivals.north
   south = bout.rivals.south
   match (acts.north, acts.south) {
-    (:ask(_), :ask(_)) => "Both ladies ask at once."
-    (:ask(topic), _) => inquiry(north.title(), topic, south.title())
-    (_, :ask(topic)) => inquiry(south.title(), topic, north.title())
-    (:answer(line), :answer(_)) if line.index > 0 => both_answering
-    (:answer(line), _) if line.index > 0 => small_talk.reply(north, line.topic).gist
-    (_, :answer(line)) if line.index > 0 => small_talk.reply(south, line.topic).gist
+    (:ask(_), :ask(_)) => remark("Both ladies ask at once.")
+    (:ask(topic), _) => remark(inquiry(north.title(), topic, south.title()))
+    (_, :ask(topic)) => remark(inquiry(south.title(), topic, north.title()))
+    (:answer(line), :answer(_)) if line.index > 0 => remark(both_answering)
+    (:answer(line), _) if line.index > 0 => gist(north, line.topic)
+    (_, :answer(line)) if line.index > 0 => gist(south, line.topic)
     else => none
   }
 }

@@ -1,6 +1,6 @@
 import ./bout { cut_off_by_dusk, play, samples, staged }
 import ./canal { Canal }
-import ./contestants { Contestant, Pairing }
+import ./contestants { Pairing }
 import ./lineup { Party }
 import ./manners { Wish }
 import ./tournament { Tournament }
