@@ -72,5 +72,7 @@
 - A part of an answer may hold a colon, and keeps the spaces inside it. It can't hold a `|`.
 - A test's number may have a sign, and any number of digits.
 - In the picture, words that might overrun their place are squeezed, and never cut.
+- The view can follow the ferry so deep into a field that it loses a woman. The bubble of a guest's
+  own answer then stops at the view's edge. Any other bubble leaves with its speaker.
 - Words that are too wide for two rows of a speech bubble are set smaller, in up to three. A word is
   broken, with no hyphen, only if that makes them fit better.

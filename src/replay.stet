@@ -29,16 +29,16 @@ pub fn draw(bout: Bout, entrants: [Contestant], followed: Contestant? = none) ->
     {scenery.markings(bout.rivals, left_edge)}{scenery.spectators(bout.rivals, entrants)}
     """
 
-  scene: Html = """
-    <g id='landscape'>{motion.moving(passing, ground)}</g>
-    <g id='ferry'>{motion.moving(drifting, hull)}</g>
-    {Bank.all.map(bank => towers.draw(bout, bank, frames, drifting))}
-    {motion.moving(drifting, scenery.towing_post())}
-    """
-
   panning = positions.map(point => {
     Point { x: 0.0, y: point.y.clamp(-room_across, room_across) - point.y }
   })
+
+  scene: Html = """
+    <g id='landscape'>{motion.moving(passing, ground)}</g>
+    <g id='ferry'>{motion.moving(drifting, hull)}</g>
+    {Bank.all.map(bank => towers.draw(bout, bank, frames, drifting, panning))}
+    {motion.moving(drifting, scenery.towing_post())}
+    """
 
   """
     <clipPath id='view'><rect width='1148' height='610' rx='14'/></clipPath>

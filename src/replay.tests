@@ -1,8 +1,8 @@
 // These watch the replay through the viewer, and compare what's seen with the match's record.
-import ./bout { play, samples }
+import ./bout { play, samples, staged }
 import ./canal { Canal, Vector }
 import ./contestants { Contestant, Pairing, the_eight, the_twelve, guest }
-import ./manners { Pair }
+import ./manners { Pair, Topic, Wish }
 import ./small_talk
 import ./storyboard { Frame }
 import ./tactics { Rule }
@@ -385,4 +385,40 @@ test "a ferry that nobody pulls drifts backward until dusk, with the canal behin
 
   screening.expect_wake()
   screening.expect_captions()
+}
+
+// Two guests who pull in time swing the ferry ever deeper into each field in turn. On one beat,
+// each asks after the other's mother.
+fn swinging(asked_on: Size, topics: [Topic]) -> Screening {
+  var south = List.filled_by(72, at => if at < 7 or (at - 7) % 10 < 3 { Wish.pull } else { :rest })
+  south[asked_on] = :ask(:mother)
+  north = List.filled(7, Wish.rest) + south[7..]
+  rivals = Pair { north: guest(:first, topics: topics), south: guest(:second, topics: topics) }
+  screen(staged(Canal { cross_currents: [0; 8] }, rivals, Pair { north, south }))
+}
+
+// How far down the view the top of her bubble is, at the start of a frame. It's 82 high.
+fn Screening.bubble_top(self, bank: Bank, frame: Int) -> F64 {
+  speech = only(find(@shapes, "{bank}", "text").filter(shape => shape.is_shown[frame]))
+  speech.origins[frame].y - 140.0
+}
+
+test "a guest's own answer stays in view, even when the view has followed the ferry out of her sight" {
+  asked_on = each(10, 20, 30, 40)
+  (own, usual) = (swinging(asked_on, [:mother]), swinging(asked_on, []))
+  for bank in Bank.all { own.expect_woman(bank) }
+
+  frames = List.filled_by(4, line => 2 + asked_on + 1 + line)
+  is_lost = frames.any(at => Bank.all.any(bank => not 0.0 < usual.bubble_top(bank, at) < 528.0))
+  expect is_lost == (asked_on > 10)
+  for at in frames {
+    (north, south) = (own.bubble_top(:north, at), own.bubble_top(:south, at))
+    expect 0.0 < north and north + 82.0 < south and south + 82.0 < 610.0
+
+    // It stays with her for as long as it can.
+    for bank in Bank.all {
+      beside_her = usual.bubble_top(bank, at)
+      if 90.0 <= beside_her <= 438.0 { expect (own.bubble_top(bank, at) - beside_her).abs() < 0.2 }
+    }
+  }
 }

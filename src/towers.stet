@@ -53,8 +53,8 @@ fn poses_of(bout: Bout, bank: Bank, frames: [Frame]) -> List<Pose> {
   })
 }
 
-// `post` has the towing post's position at each sample.
-pub fn draw(bout: Bout, bank: Bank, frames: [Frame], post: [Point]) -> Html {
+// At each sample, `post` has the towing post's position, and `panning` how far the scene has moved.
+pub fn draw(bout: Bout, bank: Bank, frames: [Frame], post: [Point], panning: [Point]) -> Html {
   woman = bout.rivals.on(bank)
   poses = poses_of(bout, bank, frames)
   is_walking = frames.map(frame => frame.beat.before.ferry != frame.beat.after.ferry)
@@ -64,16 +64,28 @@ pub fn draw(bout: Bout, bank: Bank, frames: [Frame], post: [Point]) -> Html {
 
   var bubbles = List<Html>()
   for at, frame in frames {
-    words = small_talk.words(woman, frame.beat.acts.on(bank)) else continue
-    bubbles.push(
-      motion.showing(List.filled_by(frames.size, each => each == at), bubble.draw(words))
-    )
+    act = frame.beat.acts.on(bank)
+    words = small_talk.words(woman, act) else continue
+    var speech = bubble.draw(words)
+    if act is :answer(line) and small_talk.own_reply(woman, line.topic) is not none {
+      speech = kept_in_view(speech, bank, panning)
+    }
+
+    bubbles.push(motion.showing(List.filled_by(frames.size, each => each == at), speech))
   }
 
   """
     <g id='{bank}'><g transform='translate({feet(bank).text()})'>
     {figures.animated(woman, poses, is_walking)}{bubbles}</g>{ropes}</g>
     """
+}
+
+// The view can follow the ferry so far into a field that it loses her. Her bubble then stops at the
+// edge that she left by, with room for her rival's on its own side.
+fn kept_in_view(speech: Html, bank: Bank, panning: [Point]) -> Html {
+  (up, down) = if bank is :north { (-24.0, 410.0) } else { (-364.0, 70.0) }
+  shifts = panning.map(scene => Point { x: 0.0, y: scene.y.clamp(up, down) - scene.y })
+  if shifts.all(shift => shift.y == 0.0) { speech } else { motion.moving(shifts, speech) }
 }
 
 fn rope(grip: Grip, bank: Bank, post: [Point]) -> Html {
