@@ -2,8 +2,8 @@
 """Runs the built program, and referees the SVG that it saves, from only what the picture shows.
 
 The ferry's course is worked out again from the drawn currents and the drawn poses, and has to be
-the drawn course. A guest has to be seen to follow her lines. Seeds can be given as arguments, in
-place of the usual ones.
+the drawn course. A guest has to be seen to follow her lines and to give her own answers. Seeds can
+be given as arguments, in place of the usual ones.
 """
 import math
 import operator
@@ -35,6 +35,18 @@ GUESTS = {
         "rest when jaw = 0",
     ],
     "Nkechi": ["pull when to-go > 12300 and beat < 20", "rest"],
+}
+# Each is a gist and then the parts that she says.
+ANSWERS = {
+    "Adjoa": {
+        "roof": ["The roof has left.", "It was a good roof.", "W" * 34, "We have the sky now."],
+        "mother": ["She is <mayor> &  well.", "One.", "Two:  #2.", "</text>", "力" * 34],
+    },
+    "<Adébísí>&'": {
+        "weather": ["Ọ̀" * 34, "MY MOTHER WOULD MOW WHOLE MEADOWS!", "It's \"fine\" &amp; dry."],
+        "roof": ["She has two roofs.", "I have two.", "One is for best.", "It stays indoors."],
+    },
+    "Nkechi": {"weather": ["Nkechi blames the moon.", "It is the moon.", "I have written to it."]},
 }
 
 
@@ -91,6 +103,22 @@ def check_manners(asker, rival):
     assert len({question for _, question in questions}) == len(questions), "a question is repeated"
     owed = [at + 1 + line for at, question in questions for line in range(ANSWER_BEATS[question])]
     assert owed == [at for at, (pose, _) in enumerate(rival) if pose == "answering"]
+
+
+def check_answers(root, name, seen, rival_seen):
+    """She says all of her own answer when she's asked for it, and no part of one at other times."""
+    own = {TOPICS[topic]: parts for topic, parts in ANSWERS.get(name, {}).items()}
+    due = {}
+    for at, (pose, words) in enumerate(rival_seen):
+        if pose == "asking" and words[0] in own:
+            gist, *parts = own[words[0]]
+            due.update(enumerate(parts, at + 1))
+            for frame in range(at + 1, at + 1 + len(parts)):
+                talk = texts(shown_in(by_id(root, "captions"), frame), "talk")
+                assert (talk == [gist]) == (frame > at + 1 and rival_seen[frame][0] != "answering")
+
+    written = {part for her in ANSWERS.values() for parts in her.values() for part in parts}
+    assert due == {at: words[0] for at, (_, words) in enumerate(seen) if written & set(words)}
 
 
 def check_guest(lines, measures, seen, rival_seen, at):
@@ -208,6 +236,9 @@ def referee(seed, followed=None):
     check_manners(women["south"], women["north"])
 
     names = {bank: texts(by_id(root, f"{bank}-card").iter(), "name")[0] for bank in BANKS}
+    check_answers(root, names["north"], women["north"], women["south"])
+    check_answers(root, names["south"], women["south"], women["north"])
+
     course = tow([cross_current(root, reach) for reach in range(8)], women, names)
     still = frames - OPENING_FRAMES - len(course)
     assert drawn == [(0, 0)] * (OPENING_FRAMES + 1) + course + course[-1:] * still
@@ -221,6 +252,8 @@ def referee(seed, followed=None):
 with open("guests.txt", "w", encoding="utf-8") as file:
     for name, lines in GUESTS.items():
         print(f"guest {name}, who has a plan", *lines, sep="\n", file=file)
+        for topic, parts in ANSWERS.get(name, {}).items():
+            print(f"answer {topic}:", " | ".join(parts), file=file)
 
 for seed in sys.argv[1:] or [388, 2**63 - 1, -(2**63), *range(40)]:
     print("seed", seed)
