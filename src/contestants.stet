@@ -16,7 +16,7 @@ pub data Guest {
   name: Text,
   habit: Text,
   rules: List<Rule> = [],
-  answers: Map<Topic, Reply> = Map(),  // those that her author wrote
+  answers: [Reply?; 3] = [none, none, none],  // those that her author wrote, by topic
 }
 
 pub type Contestant =

@@ -12,7 +12,8 @@ pub fn written_for(seat: Seat, topic: Topic) -> Reply {
 
 // She has her own answer on each of `topics`.
 pub fn guest(seat: Seat, rules: [Rule] = [], topics: [Topic] = []) -> Contestant {
-  answers = Map.of(topics, topic => (topic, written_for(seat, topic)))
+  var answers: [Reply?; 3] = [none, none, none]
+  for topic in topics { answers[Int(topic)] = written_for(seat, topic) }
   :guest(Frozen.of(Guest { seat, name: names[Int(seat)], habit: "came {seat}", rules, answers }))
 }
 

@@ -25,7 +25,8 @@ test "any lineup reads back from the file that spells it out" (party: Party) {
   lineup = party.lineup()
   lines = lineup.guests.flat_map(guest => {
     var own = guest.rules.map(written)
-    for topic, reply in guest.answers {
+    for topic in Topic.all {
+      reply = guest.answers[Int(topic)] else continue
       own.insert(
         Sim.below(own.size + 1),
         "answer {topic}: {reply.gist} | {reply.lines.join(" | ")}",
@@ -61,9 +62,8 @@ test "the spaces around a part are ignored, and all else in it is kept" {
     " answer \t roof :  It: left. |\t#1  roof  | answer roof: x\t| <&> \r",
   )
 
-  expect parse("guest A, who pulls\n{line}\n").guests[0].answers == Map.of_pairs([
-    (Topic.roof, Reply { gist: "It: left.", lines: ["#1  roof", "answer roof: x", "<&>"] }),
-  ])
+  expect parse("guest A, who pulls\n{line}\n").guests[0].answers
+    == [none, Reply { gist: "It: left.", lines: ["#1  roof", "answer roof: x", "<&>"] }, none]
 }
 
 test "a file may have no guests" {

@@ -52,13 +52,13 @@ pub fn Lineup.add_answer(edit self, topic: Topic, take reply: Reply) {
   if @guests.is_empty() { fail Refusal.no_speaker }
 
   edit guest = @guests[@guests.size - 1]
-  if guest.answers.has(topic) { fail Refusal.answered }
+  if guest.answers[Int(topic)] is not none { fail Refusal.answered }
   if not is_printable(reply.gist, 34) or not reply.lines.all(line => is_printable(line, 34)) {
     fail Refusal.bad_part
   }
 
   if reply.lines.size != topic.answer_beats { fail Refusal.wrong_length }
-  guest.answers[topic] = reply
+  guest.answers[Int(topic)] = reply
 }
 
 // Everyone, in order of entry.

@@ -61,7 +61,7 @@ test "a habit is 1 to 34 printable characters" {
 fn answering(topic: Topic, parts: [Text]) -> Reply? {
   var lineup = Party { habits: [[]] }.lineup()
   lineup.add_answer(topic, Reply { gist: parts[0], lines: parts[1..] })
-  lineup.guests[0].answers.get(topic)
+  lineup.guests[0].answers[Int(topic)]
 }
 
 test "an answer is a gist, and a part for each beat that any woman's takes" {

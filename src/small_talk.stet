@@ -27,7 +27,7 @@ pub fn reply(speaker: Contestant, topic: Topic) -> Reply {
 // The answer that a guest's author wrote for her, if there is one.
 pub fn own_reply(speaker: Contestant, topic: Topic) -> Reply? {
   :guest(guest) = speaker else return none
-  guest.answers.get(topic)
+  guest.answers[Int(topic)]
 }
 
 fn usual_reply(speaker: Contestant, topic: Topic) -> Reply {
