@@ -33,6 +33,8 @@ pub fn draw(words: Str) -> Html {
 
 // A row keeps the space that it was broken at, so the rows add up to the words.
 fn typeset(words: Str) -> (Print, List<Str>) {
+  claim result.1.join("") == words
+
   rows = split_in_two(words)
   if rows.all(row => lettering.width(row) <= capacity(:large)) { return (:large, rows) }
   (:small, split_in_three(words))

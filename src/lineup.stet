@@ -20,6 +20,13 @@ pub table Refusal | message: Str {
 pub type Lineup { pub readonly guests: List<Guest> = [] }
   claim @guests.size <= 4 and every at, guest in @guests { Int(guest.seat) == at }
 
+  // An answer has a line for each of its beats, and none left over.
+  claim every guest in @guests {
+    every topic: Topic {
+      if guest.answers[Int(topic)] is some(reply) { reply.lines.size == topic.answer_beats }
+    }
+  }
+
 pub fn Lineup.new() -> Lineup { Lineup {} }
 
 pub fn Lineup.enter(edit self, name: Str, habit: Str) {
@@ -49,6 +56,22 @@ pub fn Lineup.add_rule(edit self, take rule: Rule) {
 // So is the answer. It has to fill the beats that any woman's would, since a shorter one would
 // free her sooner, and the end of a longer one would go unsaid.
 pub fn Lineup.add_answer(edit self, topic: Topic, take reply: Reply) {
+  spec before = old @guests
+  claim if fails { identical(@guests, before) }
+
+  // It's hers alone, is kept as written, and replaces nothing.
+  claim if succeeds {
+    last = before.size - 1
+    @guests.size == before.size
+      and identical(@guests[..last], before[..last])
+      and identical(@guests[last], Guest { ..before[last], answers: @guests[last].answers })
+      and before[last].answers[Int(topic)] is none
+      and every each: Topic {
+        @guests[last].answers[Int(each)]
+          == if each == topic { old reply } else { before[last].answers[Int(each)] }
+      }
+  }
+
   if @guests.is_empty() { fail Refusal.no_speaker }
 
   edit guest = @guests[@guests.size - 1]

@@ -21,6 +21,14 @@ table question(topic: Topic) -> Text {
 }
 
 pub fn reply(speaker: Contestant, topic: Topic) -> Reply {
+  // The only written answer that a woman can give is her own, on that topic.
+  claim result
+    == if speaker is :guest(guest) and guest.answers[Int(topic)] is some(own) {
+      own
+    } else {
+      usual_reply(speaker, topic)
+    }
+
   own_reply(speaker, topic) else usual_reply(speaker, topic)
 }
 

@@ -78,6 +78,23 @@ spec fn gets_her_answer(beats: [Beat], at: Int, asker: Bank) -> Bool {
   }
 }
 
+// A guest who is asked for an answer of her own says each part as written, one to a frame, starting
+// with the next.
+pub proof fn own_answer_is_said_in_full(bout: Bout, at: Size, asker: Bank, part: Size) {
+  spec shown = frames(bout)
+  spec speaker = bout.rivals.on(asker.opposite())
+  claim if at < shown.size
+      and shown[at].beat.acts.on(asker) is :ask(topic)
+      and speaker is :guest(guest)
+      and guest.answers[Int(topic)] is some(own)
+      and own.lines.size == topic.answer_beats
+      and part < own.lines.size {
+    at + 1 + part < shown.size
+      and small_talk.words(speaker, shown[at + 1 + part].beat.acts.on(asker.opposite()))
+        == own.lines[part]
+  }
+}
+
 spec fn is_mannerly(beat: Beat) -> Bool {
   is_polite(beat.before.women.north, beat.acts.north, beat.acts.south, beat.after.women.north)
     and is_polite(beat.before.women.south, beat.acts.south, beat.acts.north, beat.after.women.south)
