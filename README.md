@@ -34,6 +34,7 @@ Save this as guests.txt, which may hold up to four guests:
 ```
 # My first entry
 guest Adjoa, who waits for a fresh rival
+answer roof: The roof has left. | It was a good roof. | The wind thought so too. | We have the sky now.
 ask mother when to-go < 1600 and rival-jaw > 5
 ask roof when to-go < 3000
 pull when owed > 0
@@ -47,9 +48,9 @@ rest when jaw < 8 and to-go > 900
 commas, and is no other woman's. HABIT is 1 to 34. Blank lines, lines that begin with `#`, and
 spaces at either end of a line are ignored.
 
-Each further line is `pull`, `rest`, `ask weather`, `ask roof` or `ask mother`, and may go on with
-`when` and tests joined by `and`. A test is a measure, `<`, `=` or `>`, and a whole number, with
-spaces between. Measures are taken as the beat begins:
+Each further line is an answer (see below) or a rule. A rule is `pull`, `rest`, `ask weather`,
+`ask roof` or `ask mother`, and may go on with `when` and tests joined by `and`. A test is a measure,
+`<`, `=` or `>`, and a whole number, with spaces between. Measures are taken as the beat begins:
 
 | Measure | What it is |
 |-|-|
@@ -60,8 +61,15 @@ spaces between. Measures are taken as the beat begins:
 | `lead` | the ferry's centimeters from the center line, positive toward her own bank |
 | `current` | the cross current under the ferry in centimeters a beat, positive toward her own bank |
 
-Unless she owes an answer, she follows her first line whose tests all hold, passing over any question
-that manners forbid just then. If no line applies, she pulls.
+Unless she owes an answer, she follows her first rule whose tests all hold, passing over any question
+that manners forbid just then. If no rule applies, she pulls.
+
+`answer TOPIC:` gives her words of her own on `weather`, `roof` or `mother`, once each, anywhere among
+her lines. After the colon come the gist, for the captions and the commentary, and then what she
+says, a part to a beat. Her answer lasts as long as any woman's, so **the gist is followed by exactly
+2 parts for the weather, 3 for the roof and 4 for her mother.** They're separated by `|`. The gist
+and each part are 1 to 34 printable characters, and spaces around them are ignored. On any other
+topic she gives a stock answer.
 
 `--follow NAME` takes any entrant's exact name, with or without guests. It lists her results from
 each of her own banks, and the commentary and the replay are of her match with the most changes of
@@ -85,9 +93,9 @@ For every canal and every pair, guests included, of the record that's kept of ea
   or her question would be a repeat or an interruption. Nobody asks the same question twice in a
   match. Akosua never asks one, and Comfort asks only after your mother, at her first chance in the
   last 15 m.
-- A guest wishes what her first line says whose tests hold and whose question is allowed, or else to
-  pull. Her name and her place in the file make no difference. With the two lines that spell out
-  Comfort's habit, she always wishes what Comfort would.
+- A guest wishes what her first rule says whose tests hold and whose question is allowed, or else to
+  pull. Her name, her answers and her place in the file make no difference. With the two lines that
+  spell out Comfort's habit, she always wishes what Comfort would.
 - A woman who is asked says each line of her answer on the beats that follow. If the match ends
   first, she finishes it in the replay's frames.
 - A match is won by the woman on whose side the ferry docked, and is otherwise a draw. It's called
@@ -110,8 +118,15 @@ Of the frames that the replay is drawn from:
 - The pose that's chosen for a woman has a taut rope just when she pulls, and a dropped one whenever
   she talks. Only the winner's is a flex, and only after the match.
 
-The proofs stop at those records, rows, frames and poses. They're about calls that return: overflow
-and indexes are checked at run time.
+Of a guest's own answers:
+- One that's accepted is kept unchanged for the guest who was entered last, and replaces nothing. It
+  has a part for each beat of that topic's answer.
+- When she's asked for it, her words in the frames that follow are its parts, all of them and in
+  order, even if the match ends first. Any other answer that a woman gives is her stock one.
+- The rows that words are broken into for a bubble add up to just those words.
+
+The proofs stop at those records, rows, frames, poses and words. They're about calls that return:
+overflow and indexes are checked at run time.
 
 ## What's only tested
 - **The picture.** Tests read the SVG back, frame by frame, and compare it with the record: the
@@ -119,9 +134,12 @@ and indexes are checked at run time.
   the standings. They use generated matches, and samples of every ending. They also cover twelve
   rows, 44 points, ten spectators and a ferry that drifts backward until dusk.
 - **The built command.** test/watch.py, which needs Python 3, referees the saved picture: it works
-  the course out again from the drawn currents and poses, and checks each guest's acts against her
-  lines.
-- **Reading the guests' file,** its complaints, and that a refusal leaves the picture alone.
+  the course out again from the drawn currents and poses, and checks each guest's acts, bubbles and
+  gists against her lines.
+- **Reading the guests' file,** its complaints, which answers it accepts, and that a refusal leaves
+  the picture alone.
+- **That a guest's own words are drawn** as written, inside her bubble and in view, and that her gist
+  comes when the stock one would. Whether the gist is true is up to her author.
 - **That a guest who spells out a habit plays its owner's whole match,** from either bank. That's
   tried for all but Ngozi, as no measure says which questions a woman has been asked.
 - **That following a woman** finds her by name, and leaves the standings as they were.
@@ -131,8 +149,8 @@ and indexes are checked at run time.
 - **The rest of the characters' habits,** and that each plays the same from either bank.
 
 Nothing checks the artwork itself. The picture has been looked at only in Chromium, and not in
-Georgia, its first choice of font. Long names are squeezed to fit by an estimate of their width, so
-one with unusually wide symbols could still overrun its place.
+Georgia, its first choice of font. Long names and answers are fitted by an estimate of their width,
+so one with unusually wide symbols could still overrun its place.
 
 ## The code
 In src/, the game is `canal`, `manners`, `contestants`, `bout` and `tournament`. `guest_file` reads

@@ -24,3 +24,4 @@ sed -n '/^```$/,/^```$/p' "$(dirname "$0")/../README.md" | grep -v '^```$' > gue
 "$PROGRAM" --guests guests.txt --follow Adjoa > followed
 grep -q '^2  Adjoa, who waits for a fresh rival ' followed
 grep -qxF 'Adjoa against Fatou: north drew, south won' followed
+grep -qxF '  20  The roof has left.' followed
