@@ -122,7 +122,7 @@ Of a guest's own answers:
 - One that's accepted is kept unchanged for the guest who was entered last, and replaces nothing. It
   has a part for each beat of that topic's answer.
 - When she's asked for it, her words in the frames that follow are its parts, all of them and in
-  order, even if the match ends first. Any other answer that a woman gives is her stock one.
+  order, even if the match ends first. For any other woman or topic, the stock reply is chosen.
 - The rows that words are broken into for a bubble add up to just those words.
 
 The proofs stop at those records, rows, frames, poses and words. They're about calls that return:
