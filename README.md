@@ -82,20 +82,20 @@ For every canal and every pair, guests included, of the record that's kept of ea
 - A match starts with the ferry still and the women equal, and nothing changes between beats.
 - On each beat, the ferry's speed eases part of the way toward the water's, by the same rule
   everywhere, and the two ropes add to it. It covers the average of its old speed and its new one.
-- In the canal, no rope draws the ferry toward the rival's bank, and from the center line or beyond
-  a pull does draw it her way. No rope draws it deeper into a field. Reflecting the canal and
-  swapping the ropes reflects the move, so the water favors neither bank. The strength of the drag,
-  the currents and the ropes is only tested, as are the canal's size and the length of each answer.
+- In the canal, a woman's pull never draws the ferry toward her rival's bank. From the center line
+  or her rival's side, it does draw it her way. No rope draws it deeper into a field.
+- The ferry moves by the same rule toward either bank: mirror the ferry and the currents and swap the
+  ropes, and its move is mirrored. One canal's currents may still favor a bank.
 - A woman who is asking, answering or resting puts nothing on her rope. One who pulls puts on 4
   more than her jaw. A jaw starts at 12, loses 1 for a pull and gains 3 for a rest, within 0 to 12,
   and talking leaves it alone.
-- A woman sees the match from her own bank and does as her habit wishes, unless she owes an answer,
+- A woman sees the match from her own bank and follows her habit, unless she owes an answer,
   or her question would be a repeat or an interruption. Nobody asks the same question twice in a
   match. Akosua never asks one, and Comfort asks only after your mother, at her first chance in the
   last 15 m.
-- A guest wishes what her first rule says whose tests hold and whose question is allowed, or else to
-  pull. Her name, her answers and her place in the file make no difference. With the two lines that
-  spell out Comfort's habit, she always wishes what Comfort would.
+- A guest follows her first rule whose tests hold, passing over any forbidden question, or else she
+  pulls. Her name, her answers and her place in the file make no difference. With the two lines that
+  spell out Comfort's habit, she always chooses what Comfort would.
 - A woman who is asked says each line of her answer on the beats that follow. If the match ends
   first, she finishes it in the replay's frames.
 - A match is won by the woman on whose side the ferry docked, and is otherwise a draw. It's called
@@ -116,17 +116,22 @@ Of the frames that the replay is drawn from:
   lead. In those before and after, the ferry is still, no jaw changes, and nobody pulls, asks or
   gives an answer that she doesn't owe.
 - The pose that's chosen for a woman has a taut rope just when she pulls, and a dropped one whenever
-  she talks. Only the winner's is a flex, and only after the match.
+  she talks. Only the winner flexes, and only after the match.
 
 Of a guest's own answers:
-- One that's accepted is kept unchanged for the guest who was entered last, and replaces nothing. It
-  has a part for each beat of that topic's answer.
-- When she's asked for it, her words in the frames that follow are its parts, all of them and in
-  order, even if the match ends first. For any other woman or topic, the stock reply is chosen.
-- The rows that words are broken into for a bubble add up to just those words.
+- Giving a guest an answer stores it as it is, and changes nobody's rules or other answers. It has a
+  part for each beat that its topic takes.
+- When she's asked for it, the words chosen for her in the frames that follow are its parts, all of
+  them and in order, even if the match ends first. A woman with no answer of her own on that topic
+  gives her stock one.
+- Breaking a part into a bubble's rows loses and adds nothing.
 
-The proofs stop at those records, rows, frames, poses and words. They're about calls that return:
-overflow and indexes are checked at run time.
+The proofs begin with the guests as they've been read. That each has just the rules and answers
+written under her name, and that they come in the file's order, is only tested. So are the strength
+of the drag, the currents and the ropes, the canal's size and the length of each answer.
+
+The proofs stop before anything is drawn or printed, so they don't say that a woman's words can be
+seen. Overflow and indexes are checked at run time.
 
 ## What's only tested
 - **The picture.** Tests read the SVG back, frame by frame, and compare it with the record: the
@@ -139,7 +144,8 @@ overflow and indexes are checked at run time.
 - **Reading the guests' file,** its complaints, which answers it accepts, and that a refusal leaves
   the picture alone.
 - **That a guest's own words are drawn** as written, inside her bubble and in view, and that her gist
-  comes when the stock one would. Whether the gist is true is up to her author.
+  comes when the stock one would. REVIEWS.md has cases that the tests miss, in which her words are
+  hidden, cut off or out of order. Whether the gist is true is up to her author.
 - **That a guest who spells out a habit plays its owner's whole match,** from either bank. That's
   tried for all but Ngozi, as no measure says which questions a woman has been asked.
 - **That following a woman** finds her by name, and leaves the standings as they were.
