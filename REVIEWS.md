@@ -1,5 +1,43 @@
 # Reviews
 
+## 2027-01-07, of e761bfd
+No new bug, but one line of NOTES.md is untrue (the first question below). The code hasn't changed
+since the last review, so its five bugs and seven questions stand. I looked where it didn't.
+
+### What I tried
+- "The same as today", against builds from before each of the last two tickets: 1,500 random files
+  without `answer`, and 500 canals without guests. Every report and picture matched, byte for byte.
+- Both captions in every frame, and the commentary, against the drawn course and bubbles, for 3,000
+  files of guests with answers of their own. They reached all four endings, and 379 replays had a
+  question on the 72nd beat. Every caption was true, and every part was there, in order.
+- 6,300 more replays of the eight. None took over 49 beats, or went 12 m from the center line.
+- In Chromium, still without Georgia: the usual replay's position and words in every frame of its
+  1st, 2nd and 501st loops, standings of 9, 10 and 11 rows, and the measured widths of 15 guests'
+  names, habits and answers in eight scripts and emoji. Nothing overran.
+- About 60 odd lines and options, a rule with 100,000 tests, a letter with 100,000 accents, a number
+  with a million digits, and the program's own report and picture as guests. No panic, and none slow.
+- Eight runs saving to one name at once, a save that fails partway, a closed standard output, and the
+  guests' file as the picture through a hard link or /dev/stdin. No file was torn or lost.
+
+### For the owner to decide
+- **Does a ferry that docks on the 72nd beat count?** NOTES.md says "A match that reaches 72 beats is
+  a draw." But with `guest Ama, who starts late` and `rest when beat < 62`, `--follow Ama` prints
+  "72  The ferry has docked on Comfort's side, by 12 cm.", and Ama loses. That agrees with rule 6 and
+  README.md, so it's probably the note that's wrong.
+- **Should the printed table keep its columns after a habit in Arabic or Hebrew?** Its bytes are in
+  order, but a viewer that lays out such text, as Chromium does, turns the rest of the row around.
+  With the guest below, who loses all 16, it shows "Ama, who 0 16 0 0", and her habit under Points.
+
+      guest Ama, who تسحب دائما
+
+- **Should a second `--guests` be refused?** `--guests a.txt --guests b.txt` enters only b.txt's
+  guests, and says nothing of a.txt's.
+- **Should `--follow` take either encoding of an accent?** If the file has "Adébísí" with combining
+  accents, the name with precomposed letters gets `nobody is called "Adébísí"`, and then a list of
+  entrants that ends in Adébísí. Entering both is refused, as they're the same name.
+- **Should the picture replace a file that isn't a picture?** `--out guests.txt`, typed for
+  `--guests guests.txt`, overwrites the guests and exits with 0.
+
 ## 2027-01-06, of 644c703
 Five bugs: four in what the picture shows, and one in `--out`. I found no wrong score and no panic.
 
