@@ -1,12 +1,7 @@
 # Notes
 
 ## Open questions
-- **How many parts may a guest's `answer` have?** The ticket doesn't say. An answer takes 2, 3 or 4
-  beats by its topic, so fewer parts would free her early or leave her silent (rules 9 and 3), and
-  more would hold her longer or go unsaid (rules 9 and 13). For now, any other number is a bad line.
-- **Should a gist be marked as her author's words?** It's shown as a plain caption, as the ticket
-  asks, and nothing can tell whether it's a fair summary. So rule 8 takes it on trust, even if it
-  reads "The ferry has sunk."
+None.
 
 ## What must always hold
 1. The ferry answers only to ropes, current and its own momentum.
@@ -18,7 +13,8 @@
    it first touches the slipway.
 7. The replay shows exactly the match that was scored, and no match had more changes of lead. If a
    woman is followed, it's one of hers, and none of hers had more.
-8. A caption is true in every frame that shows it.
+8. A caption is true in every frame that shows it. A guest's gist is a plain caption, taken on its
+   author's word.
 9. A guest has no advantage. Every rule of the game binds her, and one whose lines spell out another
    woman's habit plays exactly as that woman does, from either bank.
 10. Entering a guest never changes a match between two others.
@@ -46,8 +42,9 @@
   the match left them.
 - The caption on a question stays up for the first line of the answer, so that it can be read. The
   caption on the ferry is about where it was when the last beat ended.
-- A match that reaches 72 beats is a draw. The eight haven't been seen to take more than 49. A
-  ferry that nobody pulls is shown drifting backward until then.
+- A ferry that docks on the 72nd beat is scored. Only one that hasn't arrived by then is called off,
+  as a draw. The eight haven't been seen to take more than 49. A ferry that nobody pulls is shown
+  drifting backward until then.
 - The same seed and guests always give the same tournament. The picture replaces any file of its
   name, unless that's the guests' file, which exits with 2.
 - `--out` refuses a pipe or standard output, where the report goes.
@@ -61,11 +58,15 @@
 - No gist is shown while both women are answering, so one that ends no later than her rival's goes
   unreported. The commentary reports a gist even if it reads like the caption before it.
 - A character is what a reader sees as one, so a letter and its accents count once. A printable one
-  is a letter, mark, number, punctuation mark, symbol or plain space.
+  is a letter, mark, number, punctuation mark, symbol or plain space, even if it's invisible. A
+  joiner or a no-break space isn't.
 - Names that differ in case are different names. Two ways of encoding the same accented letters
   aren't, so only one can be entered. `--follow` takes the name just as the file has it.
 - The file is UTF-8, and may have a byte-order mark and CR LF. Other bytes make a bad line, except
-  in a comment.
+  in a comment. A bare CR doesn't end a line.
+- If `--guests` is given twice, only the last file is read.
+- The printed report has a guest's words with nothing added, so a viewer that lays out Arabic or
+  Hebrew may turn the rest of her row around.
 - Tabs count as spaces at the ends of a line, between the words of a rule, and around an answer's
   topic and parts, where there may be several. `guest NAME, who HABIT` has single spaces. A `#` later
   in a line doesn't start a comment.
