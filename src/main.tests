@@ -1,6 +1,6 @@
 // These tests run the real main on a simulated machine.
 import server/scenarios { CommandResult, read_file, run_command, write_file }
-import ./viewer
+import ./viewer { Shape, find, only, texts }
 
 fn with_tool(scene: fn()) { scenarios.run(main, autostart: false, scene) }
 
@@ -33,12 +33,20 @@ test "it says so if the picture can't be saved" with scenarios {
   })
 }
 
-fn expect_report(arguments: Str, guests: Str, printed: Str) {
+// Returns the picture that was saved with the report.
+fn picture_for(arguments: Str, guests: Str, printed: Str) -> Text {
+  var picture = ""
   with_tool(() => {
     write_file("guests.txt", guests)
     expect run_command(arguments) == CommandResult { stdout: printed }
-    expect read_file("ferry.svg") is not none
+    picture = read_file("ferry.svg") else panic("there's no picture")
   })
+
+  picture
+}
+
+fn expect_report(arguments: Str, guests: Str, printed: Str) {
+  _ = picture_for(arguments, guests, printed)
 }
 
 // A refusal prints no report, and leaves the last picture and the guests' file alone.
@@ -428,8 +436,8 @@ test "she says her parts in her bubble, on the beats after she's asked" with sce
 
     // The match has 43 beats, with two frames before it and four after.
     shapes = viewer.read(picture, 49)
-    shown = ["south", "north", "talk"].map(name => viewer.find(shapes, name, "text"))
-    expect [20, 21, 22, 23].map(frame => shown.map(texts => viewer.texts(texts, frame))) == [
+    shown = ["south", "north", "talk"].map(name => find(shapes, name, "text"))
+    expect [20, 21, 22, 23].map(frame => shown.map(lines => texts(lines, frame))) == [
       [["Did you get your roof seen to?"], [], ["Zainab inquires about Adjoa's roof."]],
       [[], ["It was a good roof."], ["Zainab inquires about Adjoa's roof."]],
       [[], ["The wind thought so too."], ["The roof has left."]],
@@ -645,4 +653,98 @@ test "a ferry that docks on the 72nd beat is scored" with scenarios {
       72  The ladies are thanked.
 
     """)
+}
+
+fn bubble_of(shapes: [Shape], bank: Str, frame: Int) -> Shape {
+  paths = find(shapes, bank, "path")
+  only(paths.filter(path => path.is_shown[frame] and path.attribute("fill") == "#fff"))
+}
+
+test "a guest who is out of view has her name on her bubble, and it's clear of her rival's"
+    with scenarios {
+  guests = """
+    guest Ama, who pulls in time
+    answer mother: She counts. | One. | Two. | Three. | Four.
+    ask mother when beat = 41
+    rest when beat < 9
+    pull when beat < 11
+    rest when beat < 18
+    pull when beat < 20
+    rest when beat < 27
+    pull when beat < 29
+    rest when beat < 36
+    guest Esi, who pulls in time
+    ask mother when beat = 41
+    pull when beat < 11
+    rest when beat < 18
+    pull when beat < 20
+    rest when beat < 27
+    pull when beat < 29
+    rest when beat < 36
+
+    """
+
+  picture = picture_for("--seed 22 --guests guests.txt --follow Ama", guests, """
+                                                         Won  Drawn  Lost  Points
+     1  Comfort, who asks after your mother at the dock   13      1     4      27
+     2  Esi, who pulls in time                            12      2     4      26
+     3  Philomena, who saves herself for later            11      1     6      23
+     4  Fatou, who does everything on schedule             8      3     7      19
+     5  Ngozi, who returns every question                  8      2     8      18
+     5  Yaa, who asks when the current is hers             9      0     9      18
+     7  Zainab, who turns sociable when losing             8      0    10      16
+     8  Bisi, who asks everything at once                  7      0    11      14
+     9  Akosua, who never speaks                           5      0    13      10
+    10  Ama, who pulls in time                             4      1    13       9
+
+    Ama against Akosua: north won, south won
+    Ama against Comfort: north lost, south lost
+    Ama against Bisi: north lost, south lost
+    Ama against Ngozi: north lost, south lost
+    Ama against Fatou: north lost, south lost
+    Ama against Zainab: north lost, south won
+    Ama against Philomena: north lost, south lost
+    Ama against Yaa: north lost, south lost
+    Ama against Esi: north drew, south won
+
+    Ama (north bank) against Esi (south bank), with 7 changes of lead
+       0  The ladies take their ropes. The ferry is ready.
+       0  Nothing is said.
+       1  The ferry inclines toward Esi.
+       4  The ferry has entered a field.
+      10  The ferry has rejoined the canal.
+      11  The ferry now favors Ama.
+      13  The ferry has entered a field.
+      20  The ferry has rejoined the canal.
+      21  The ferry has gone back to Esi.
+      22  The ferry has entered a field.
+      30  The ferry has rejoined the canal.
+      31  The ferry has entered a field.
+      39  The ferry has rejoined the canal.
+      40  The ferry has entered a field.
+      41  Both ladies ask at once.
+      43  Both answer in full. Neither is listening.
+      46  Nothing is said.
+      48  The conversation lapses.
+      49  The ferry has rejoined the canal.
+      50  The ferry has entered a field.
+      58  The ferry has rejoined the canal.
+      59  The ferry has gone back to Esi.
+      60  The ferry has entered a field.
+      65  The ferry has rejoined the canal.
+      67  On reflection, the ferry prefers Ama.
+      71  The ferry has arrived in a field. It is a draw.
+      71  The ladies are thanked.
+
+    """)
+
+  shapes = viewer.read(picture, 77)
+  view = only(find(shapes, "view", "rect"))
+  for at, part in ["One.", "Two.", "Three.", "Four."] {
+    frame = 44 + at
+    hers = bubble_of(shapes, "north", frame).area(frame)
+    expect hers.ways_clear_of(bubble_of(shapes, "south", frame).area(frame)) != []
+    expect view.area(frame).holds(hers)
+    expect texts(find(shapes, "north", "text"), frame) == ["Ama", part]
+  }
 }

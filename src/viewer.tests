@@ -3,6 +3,28 @@
 
 pub data Place { x: F64 = 0.0, y: F64 = 0.0 }
 
+pub fn Place.toward(self, other: Place, part: F64) -> Place {
+  Place { x: @x + (other.x - @x) * part, y: @y + (other.y - @y) * part }
+}
+
+pub data Area { left: F64, top: F64, right: F64, bottom: F64 }
+
+pub fn Area.holds(self, other: Area) -> Bool {
+  @left <= other.left and other.right <= @right and @top <= other.top and other.bottom <= @bottom
+}
+
+// The ways in which it's clear of another area. There are none if they overlap.
+pub fn Area.ways_clear_of(self, other: Area) -> List<Str> {
+  ways = [
+    ("left", @right <= other.left),
+    ("right", other.right <= @left),
+    ("above", @bottom <= other.top),
+    ("below", other.bottom <= @top),
+  ]
+
+  ways.filter_map(((way, is_clear)) => if is_clear { way } else { none })
+}
+
 pub data Shape {
   tag: Text,
   attributes: Map<Text, Text>,
@@ -23,6 +45,64 @@ pub fn Shape.covers(self, place: Place, frame: Int) -> Bool {
   left = @origins[frame].x + @number("x")
   top = @origins[frame].y + @number("y")
   left <= place.x <= left + @number("width") and top <= place.y <= top + @number("height")
+}
+
+// Places along a path, from its origin. A curve has eight.
+pub fn Shape.outline(self) -> List<Place> {
+  var spaced = ""
+  for character in @attribute("d").chars {
+    is_letter = character is 'a'..='z' | 'A'..='Z'
+    spaced.add(
+      if is_letter { ";{character} " } else if character == '-' { " -" } else { "{character}" }
+    )
+  }
+
+  var places = List<Place>(), bend = Place {}
+  for step in spaced[1..].split(';') {
+    pen = places.last() else Place {}
+    (command, numbers) = (step[..1], step[1..].words().map(number))
+    from = if command == command.lower_ascii() { pen } else { Place {} }
+    pairs = List.filled_by(numbers.size / 2, at => {
+      Place { x: from.x + numbers[2 * at], y: from.y + numbers[2 * at + 1] }
+    })
+
+    match command.upper_ascii()[..] {
+      "M" | "L" => places.extend(pairs)
+      "H" => places.push(Place { ..pen, x: from.x + numbers[0] })
+      "V" => places.push(Place { ..pen, y: from.y + numbers[0] })
+      "Q" | "T" => {
+        bend = if pairs.size == 2 { pairs[0] } else { bend.toward(pen, 2.0) }
+        for eighth in 1..=8 {
+          part = F64(eighth) / 8.0
+          places.push(pen.toward(bend, part).toward(bend.toward(pairs[pairs.size - 1], part), part))
+        }
+      }
+      "Z" => {}
+      else => panic("{command} isn't known")
+    }
+  }
+
+  places
+}
+
+// The area that a path or a rectangle takes up in a frame, with its stroke.
+pub fn Shape.area(self, frame: Int) -> Area {
+  places = if @tag == "path" {
+    @outline()
+  } else {
+    corner = Place { x: @number("x"), y: @number("y") }
+    [corner, Place { x: corner.x + @number("width"), y: corner.y + @number("height") }]
+  }
+
+  (origin, edge) = (@origins[frame], @number("stroke-width") / 2.0)
+  xs = places.map(place => origin.x + place.x).sorted_by(x => x)
+  ys = places.map(place => origin.y + place.y).sorted_by(y => y)
+  Area {
+    left: xs[0] - edge,
+    top: ys[0] - edge,
+    right: xs[xs.size - 1] + edge,
+    bottom: ys[ys.size - 1] + edge,
+  }
 }
 
 // The shapes with this tag, in the group or of the class that has this name.
@@ -146,4 +226,9 @@ test "a shape moves, shows and hides with the groups that it's in" {
   names = find(read(svg, 2), "boat", "text")
   expect texts(names, 0) == [] and texts(names, 1) == ["Ama's boat"]
   expect only(names).origins == [Place { x: 11.0, y: 21.0 }, Place { x: 13.0, y: 24.0 }]
+}
+
+test "a path takes up the area of its lines, its curves and its stroke" {
+  svg = "<path transform='translate(100 0)' d='M0 0H10q10-8 20 0T50 0V1L-5 2Z' stroke-width='2'/>"
+  expect only(read(svg, 1)).area(0) == Area { left: 94.0, top: -5.0, right: 151.0, bottom: 5.0 }
 }
