@@ -33,6 +33,31 @@ fn late_start(rests: Size) -> Bout {
   staged(calm, Pair { north: :bisi, south: :yaa }, Pair { north: script, south: script })
 }
 
+type HeadStart = Int where 4 <= it <= 9
+type Period = Int where 8 <= it <= 11
+type Pulls = Int where 2 <= it <= 3
+
+// Two women who pull in time swing the ferry ever deeper into each field in turn. One of them sets
+// it going, and then both pull on the first beats of each period.
+pub data Swing {
+  canal: Canal = calm,
+  starter: Bank = :south,
+  head_start: HeadStart = 7,
+  period: Period = 10,
+  pulls: Pulls = 3,
+}
+
+pub fn Swing.scripts(self) -> Pair<List<Wish>> {
+  Pair { north: @script(:north), south: @script(:south) }
+}
+
+fn Swing.script(self, bank: Bank) -> List<Wish> {
+  List.filled_by(dusk, at => {
+    pulls = if at < @head_start { bank == @starter } else { (at - @head_start) % @period < @pulls }
+    if pulls { Wish.pull } else { :rest }
+  })
+}
+
 // The questions that north asked, each with the beat that she asked it on.
 fn questions(bout: Bout) -> List<(Int, Topic)> {
   var asked = List<(Int, Topic)>()

@@ -1,12 +1,12 @@
 // These watch the replay through the viewer, and compare what's seen with the match's record.
-import ./bout { play, samples, staged }
+import ./bout { Swing, play, samples, staged }
 import ./canal { Canal, Vector }
 import ./contestants { Contestant, Pairing, the_eight, the_twelve, guest }
 import ./manners { Pair, Topic, Wish }
 import ./small_talk
 import ./storyboard { Frame }
 import ./tactics { Rule }
-import ./viewer { Place, Shape, find, only, texts }
+import ./viewer { Area, Place, Shape, find, only, texts }
 
 data Screening { bout: Bout, frames: List<Frame>, shapes: List<Shape> }
 
@@ -14,6 +14,17 @@ fn screen(bout: Bout, entrants: [Contestant] = the_eight) -> Screening {
   frames = storyboard.frames(bout)
   Screening { bout, frames, shapes: viewer.read(draw(bout, entrants).xml(), frames.size) }
 }
+
+// The replay at each quarter of its frames, from start to end. Between these, all moves evenly.
+fn screen_closely(bout: Bout) -> List<Screening> {
+  (frames, svg) = (storyboard.frames(bout), draw(bout, the_eight).xml())
+  List.filled_by(5, quarter => {
+    Screening { bout, frames, shapes: viewer.read(svg, frames.size, quarter) }
+  })
+}
+
+// What can be seen. The line around it is 5 wide, and may touch what's at the edge.
+const in_view = Area { left: 2.0, top: 2.0, right: 1146.0, bottom: 608.0 }
 
 // Where the ferry's towing post is at the start of each frame.
 fn Screening.posts(self) -> List<Place> { find(@shapes, "ferry", "path")[0].origins }
@@ -387,14 +398,14 @@ test "a ferry that nobody pulls drifts backward until dusk, with the canal behin
   screening.expect_captions()
 }
 
-// Two guests who pull in time swing the ferry ever deeper into each field in turn. On one beat,
-// each asks after the other's mother.
+// On one beat of a swing, each of two guests asks after the other's mother.
 fn swinging(asked_on: Size, topics: [Topic]) -> Screening {
-  var south = List.filled_by(72, at => if at < 7 or (at - 7) % 10 < 3 { Wish.pull } else { :rest })
-  south[asked_on] = :ask(:mother)
-  north = List.filled(7, Wish.rest) + south[7..]
+  swing = Swing {}
+  var scripts = swing.scripts()
+  scripts.north[asked_on] = :ask(:mother)
+  scripts.south[asked_on] = :ask(:mother)
   rivals = Pair { north: guest(:first, topics: topics), south: guest(:second, topics: topics) }
-  screen(staged(Canal { cross_currents: [0; 8] }, rivals, Pair { north, south }))
+  screen(staged(swing.canal, rivals, scripts))
 }
 
 // How far down the view the top of her bubble is, at the start of a frame. It's 82 high.
@@ -421,4 +432,129 @@ test "a guest's own answer stays in view, even when the view has followed the fe
       if 90.0 <= beside_her <= 438.0 { expect (own.bubble_top(bank, at) - beside_her).abs() < 0.2 }
     }
   }
+}
+
+fn Screening.bubble(self, bank: Bank, frame: Int) -> Area? {
+  outlines = find(@shapes, "{bank}", "path")
+    .filter(path => path.is_shown[frame] and path.attribute("fill") == "#fff")
+  if outlines.is_empty() { none } else { only(outlines).area(frame) }
+}
+
+fn Screening.feet(self, bank: Bank, frame: Int) -> Place {
+  find(@shapes, "{bank}", "rect")[0].origins[frame]
+}
+
+// This is where she is while she talks, from her headwrap to her feet.
+fn Screening.figure(self, bank: Bank, frame: Int) -> Area {
+  Place { x, y } = @feet(bank, frame)
+  Area { left: x - 80.0, top: y - 160.0, right: x + 70.0, bottom: y }
+}
+
+fn Screening.face(self, bank: Bank, frame: Int) -> Area {
+  Place { x, y } = @feet(bank, frame)
+  Area { left: x - 22.0, top: y - 126.0, right: x + 18.0, bottom: y - 86.0 }
+}
+
+// Whether a bubble reaches to her face.
+fn Screening.points_at(self, speech: Area, bank: Bank, frame: Int) -> Bool {
+  face = @face(bank, frame)
+  speech.top < face.top and face.bottom < speech.bottom and 0.0 < speech.left - face.right < 30.0
+}
+
+// All that a woman's bubble has to keep clear of.
+fn Screening.obstacles(self, bank: Bank, frame: Int) -> List<Area> {
+  Place { x, y } = @posts()[frame]
+  ferry = Area { left: x - 109.0, top: y - 109.0, right: x + 109.0, bottom: y + 109.0 }
+  var areas = Bank.all.map(each => find(@shapes, "{each}-card", "rect")[0].area(frame))
+  areas.extend([ferry, @figure(bank.opposite(), frame)])
+  if @bubble(bank.opposite(), frame) is some(rivals) { areas.push(rivals) }
+  areas
+}
+
+// Her bubble stays to one side of each obstacle, so they can't meet between the quarters either.
+fn expect_uncovered(quarters: [Screening], bank: Bank, frame: Int) {
+  ways = quarters.map(seen => {
+    speech = seen.bubble(bank, frame) else panic("she has no bubble")
+    seen.obstacles(bank, frame).map(obstacle => speech.ways_clear_of(obstacle))
+  })
+
+  for obstacle, at_first in ways[0] {
+    expect at_first.any(way => ways.all(later => later[obstacle].has(way)))
+  }
+}
+
+// Her words are in view, and her bubble either points at her or bears her name.
+fn Screening.expect_read_as_hers(self, bank: Bank, frame: Int, part: Str) {
+  speech = @bubble(bank, frame) else panic("she has no bubble")
+  expect in_view.holds(speech)
+
+  shown = find(@shapes, "{bank}", "text").filter(shape => shape.is_shown[frame])
+  if @points_at(speech, bank, frame) and in_view.holds(@face(bank, frame)) {
+    expect texts(shown, frame) == [part]
+  } else {
+    expect texts(shown, frame) == [@bout.rivals.on(bank).title(), part]
+    expect not @points_at(speech, bank.opposite(), frame)
+  }
+
+  rows = find(@shapes, "{bank}", "tspan").filter(shape => shape.is_shown[frame])
+  for row in rows + shown.filter(shape => shape.text != part) {
+    x = row.origins[frame].x + row.number("x")
+    y = row.origins[frame].y + row.number("y")
+    expect speech.holds(Area { left: x - 138.0, top: y - 20.0, right: x + 138.0, bottom: y + 6.0 })
+  }
+}
+
+fn expect_talk_is_readable(played: Bout) {
+  quarters = screen_closely(played)
+  for at, frame in quarters[0].frames {
+    for bank in Bank.all {
+      act = frame.beat.acts.on(bank)
+      if not act.is_talk() { continue }
+
+      expect_uncovered(quarters, bank, at)
+      for seen in quarters {
+        if act is :answer(line)
+            and small_talk.own_reply(played.rivals.on(bank), line.topic) is some(own) {
+          seen.expect_read_as_hers(bank, at, own.lines[line.index])
+        } else {
+          expect seen.bubble(bank, at) is some(speech) and seen.points_at(speech, bank, at)
+        }
+      }
+    }
+  }
+}
+
+// Both ask about each topic in turn, from this beat on, and have their own answers on `topics`.
+fn talking(swing: Swing, from: Size, topics: Pair<List<Topic>>) -> Bout {
+  var scripts = swing.scripts()
+  for at, topic in [Topic.mother, :roof, :weather] {
+    scripts.north[from + 5 * at] = :ask(topic)
+    scripts.south[from + 5 * at] = :ask(topic)
+  }
+
+  rivals = Pair {
+    north: guest(:first, topics: topics.north),
+    south: guest(:second, topics: topics.south),
+  }
+
+  staged(swing.canal, rivals, scripts)
+}
+
+test "on either bank, her own parts are read as hers for whole beats, while her rival answers too" {
+  topics = each(
+    Pair<List<Topic>> { north: Topic.all, south: [] },
+    Pair<List<Topic>> { north: [], south: Topic.all },
+  )
+
+  expect_talk_is_readable(talking(Swing { starter: each(Bank.all) }, each(20, 33, 58), topics))
+}
+
+type Opening = Int where 0 <= it <= 61
+
+test "in any swing, no bubble is covered, and her own parts are read as hers for whole beats" (
+  swing: Swing,
+  from: Opening,
+  topics: Pair<List<Topic>>,
+) {
+  expect_talk_is_readable(talking(swing, from, topics))
 }

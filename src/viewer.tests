@@ -31,7 +31,7 @@ pub data Shape {
   text: Text,
   names: List<Text>,     // the ids and classes of the shape, and of every group that it's in
   is_shown: List<Bool>,  // in each frame
-  origins: List<Place>,  // at the start of each frame, leaving out any turning or scaling
+  origins: List<Place>,  // in each frame, leaving out any turning or scaling
 }
 
 pub fn Shape.attribute(self, name: Str) -> Text { @attributes.get(name) else "" }
@@ -40,7 +40,7 @@ pub fn Shape.number(self, name: Str) -> F64 { number(@attributes.get(name) else 
 
 pub fn Shape.is_in(self, name: Str) -> Bool { @names.any(each => each == name) }
 
-// Whether a rectangle has a place inside it or on its edge, at the start of a frame.
+// Whether a rectangle has a place inside it or on its edge, in a frame.
 pub fn Shape.covers(self, place: Place, frame: Int) -> Bool {
   left = @origins[frame].x + @number("x")
   top = @origins[frame].y + @number("y")
@@ -120,8 +120,9 @@ pub fn texts(shapes: [Shape], frame: Int) -> List<Text> {
   shapes.filter_map(shape => if shape.is_shown[frame] { shape.text } else { none })
 }
 
-// Every element of a picture, each after those that it holds.
-pub fn read(svg: Str, frames: Size) -> List<Shape> {
+// Every element of a picture, each after those that it holds. They're seen at the start of each
+// frame, or else up to four quarters of the way through it.
+pub fn read(svg: Str, frames: Size, quarter: Int = 0) -> List<Shape> {
   var shapes = List<Shape>()
   var open: List<Shape> = [
     Shape {
@@ -139,7 +140,7 @@ pub fn read(svg: Str, frames: Size) -> List<Shape> {
     if not source.starts_with("/") { open.push(open[open.size - 1].child(source)) }
     if source.starts_with("/") or source.ends_with("/") {
       shape = open.pop() else panic("a tag closes nothing")
-      open[open.size - 1].take_in(shape)
+      open[open.size - 1].take_in(shape, quarter)
       shapes.push(shape)
     }
 
@@ -184,7 +185,7 @@ fn Shape.child(self, source: Str) -> Shape {
 }
 
 // An animation comes first in its group, so it has been taken in before the rest is read.
-fn Shape.take_in(edit self, child: Shape) {
+fn Shape.take_in(edit self, child: Shape, quarter: Int) {
   if child.tag == "tspan" { @text.add(child.text) }
 
   animated = child.attribute("attributeName")
@@ -197,7 +198,7 @@ fn Shape.take_in(edit self, child: Shape) {
     expect values.size == 4 * @origins.size + 1
     still = translation(@attribute("transform"))
     for frame in 0..@origins.size {
-      (origin, shift) = (@origins[frame], place(values[4 * frame]))
+      (origin, shift) = (@origins[frame], place(values[4 * frame + quarter]))
       @origins[frame] = Place { x: origin.x - still.x + shift.x, y: origin.y - still.y + shift.y }
     }
   }
@@ -226,6 +227,8 @@ test "a shape moves, shows and hides with the groups that it's in" {
   names = find(read(svg, 2), "boat", "text")
   expect texts(names, 0) == [] and texts(names, 1) == ["Ama's boat"]
   expect only(names).origins == [Place { x: 11.0, y: 21.0 }, Place { x: 13.0, y: 24.0 }]
+  expect only(find(read(svg, 2, quarter: 4), "boat", "text")).origins
+    == [Place { x: 13.0, y: 24.0 }, Place { x: 19.0, y: 29.0 }]
 }
 
 test "a path takes up the area of its lines, its curves and its stroke" {
