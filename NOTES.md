@@ -21,8 +21,9 @@ None.
 11. Following a woman changes no score, and her results are the matches that were scored.
 12. A run that's refused for its guests or for the name to follow prints no report, and leaves the
     picture alone.
-13. When a guest gives an answer of her own, every part that she was given to say is shown as written
-    and in order, and no other woman says it for her.
+13. When a guest gives an answer of her own, every part that she was given to say can be read in the
+    picture for its whole beat, as written, in order and as hers. If she's out of view, her bubble
+    bears her name. No bubble covers another.
 14. A guest's own answers change only her words and her gists, and never a match or a score.
 
 ## Other rules
@@ -73,7 +74,8 @@ None.
 - A part of an answer may hold a colon, and keeps the spaces inside it. It can't hold a `|`.
 - A test's number may have a sign, and any number of digits.
 - In the picture, words that might overrun their place are squeezed, and never cut.
-- The view can follow the ferry so deep into a field that it loses a woman. The bubble of a guest's
-  own answer then stops at the view's edge. Any other bubble leaves with its speaker.
+- The view can follow the ferry so deep into a field that it loses a woman. If a part of a guest's
+  own answer would leave the view at any time in its beat, it stands by her card for that whole
+  beat, under her name. Any other bubble leaves with its speaker.
 - Words that are too wide for two rows of a speech bubble are set smaller, in up to three. A word is
   broken, with no hyphen, only if that makes them fit better.

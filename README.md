@@ -69,7 +69,8 @@ her lines. After the colon come the gist, for the captions and the commentary, a
 says, a part to a beat. Her answer lasts as long as any woman's, so **the gist is followed by exactly
 2 parts for the weather, 3 for the roof and 4 for her mother.** They're separated by `|`. The gist
 and each part are 1 to 34 printable characters, and spaces around them are ignored. On any other
-topic she gives a stock answer.
+topic she gives a stock answer. If the view follows the ferry out of her sight, her own parts appear
+by her card, under her name.
 
 `--follow NAME` takes any entrant's exact name, with or without guests. It lists her results from
 each of her own banks, and the commentary and the replay are of her match with the most changes of

@@ -1,7 +1,9 @@
-// A speech bubble, which has room for any 34 characters. Its origin is at the speaker's feet.
+// A speech bubble, which has room for any 34 characters.
 import markup
 import unicode
-import ./cloth { ink }
+import ./canal { Bank }
+import ./cloth { ink, red }
+import ./motion { Point }
 import ./lettering
 
 // The width that a row of words may take.
@@ -13,7 +15,43 @@ table Print | font_size: Int | baseline: Int | leading: Int {
   small     | 20             | -92           | 24
 }
 
+// How far a bubble reaches from its speaker's feet, with its outline and a little to spare.
+pub const top = -144.0
+pub const bottom = -54.0
+
+// This one points at the speaker, whose feet are at the origin.
 pub fn draw(words: Str) -> Html {
+  """
+    <path d='M104-140H360q22 0 22 22V-80q0 22-22 22H104q-22 0-22-22V-100L36-108L82-120q2-20 22-20Z'
+      fill='#fff' stroke='{ink}' stroke-width='4'/>
+    {speech(words)}
+    """
+}
+
+// This one bears her name and points at her card, and its origin is the view's corner. It stands
+// astern of the ferry, and the women and their other bubbles are all ahead, so none can meet it.
+pub fn draw_by_card(words: Str, name: Str, bank: Bank) -> Html {
+  (place, outline): (Point, Literal) = match bank {
+    :north => (
+      Point { x: -68.0, y: 280.0 },
+      "M104-168H114L110-185L138-168H360q22 0 22 22V-80q0 22-22 22H104q-22 0-22-22V-146q0-22 22-22Z",
+    )
+    :south => (
+      Point { x: -68.0, y: 556.0 },
+      "M104-168H360q22 0 22 22V-80q0 22-22 22H138L110-41L114-58H104q-22 0-22-22V-146q0-22 22-22Z",
+    )
+  }
+
+  fit = lettering.fit(name, 20, :bold, room)
+  """
+    <g transform='translate({place.text()})'>
+    <path d='{outline}' fill='#fff' stroke='{ink}' stroke-width='4'/>
+    <text class='speaker' x='232' y='-143' font-size='20' text-anchor='middle' fill='{red}' textLength='{fit.length}' lengthAdjust='{fit.adjust}'>{name}</text>
+    {speech(words)}</g>
+    """
+}
+
+fn speech(words: Str) -> Html {
   (print, rows) = typeset(words)
   var spans = List<Html>()
   for at, row in rows {
@@ -24,11 +62,7 @@ pub fn draw(words: Str) -> Html {
     )
   }
 
-  """
-    <path d='M104-140H360q22 0 22 22V-80q0 22-22 22H104q-22 0-22-22V-100L36-108L82-120q2-20 22-20Z'
-      fill='#fff' stroke='{ink}' stroke-width='4'/>
-    <text class='speech' font-size='{print.font_size}' text-anchor='middle' xml:space='{lettering.spacing(words)}'>{spans}</text>
-    """
+  "<text class='speech' font-size='{print.font_size}' text-anchor='middle' xml:space='{lettering.spacing(words)}'>{spans}</text>"
 }
 
 // A row keeps the space that it was broken at, so the rows add up to the words.

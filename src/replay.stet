@@ -10,6 +10,7 @@ import ./scenery
 import ./signage
 import ./storyboard
 import ./towers
+import ./view
 import ./wake
 
 // The view only moves sideways when the ferry is farther than this into a field, which is rare.
@@ -41,10 +42,10 @@ pub fn draw(bout: Bout, entrants: [Contestant], followed: Contestant? = none) ->
     """
 
   """
-    <clipPath id='view'><rect width='1148' height='610' rx='14'/></clipPath>
+    <clipPath id='view'><rect width='{view.width}' height='{view.height}' rx='14'/></clipPath>
     <g clip-path='url(#view)'>
-    <g id='scene' transform='translate(470 310)'>{motion.moving(panning, scene)}</g></g>
-    <rect width='1148' height='610' rx='14' fill='none' stroke='{ink}' stroke-width='5'/>
+    <g id='scene' transform='translate({view.origin.text()})'>{motion.moving(panning, scene)}</g></g>
+    <rect width='{view.width}' height='{view.height}' rx='14' fill='none' stroke='{ink}' stroke-width='5'/>
     <g id='north-card' transform='translate(14 14)'>{signage.card(bout, :north, frames)}</g>
     <g id='south-card' transform='translate(14 520)'>{signage.card(bout, :south, frames)}</g>
     <g id='captions' transform='translate(0 622)'>{signage.captions(bout, frames, followed)}</g>

@@ -178,7 +178,7 @@ fn Screening.expect_woman(self, bank: Bank) {
   edge = @spot(Vector { across: bank.sign * 600 }, 0)
   expect (clothes[0].origins[0].y - edge.y) * F64(bank.sign) > 0.0
 
-  speech = find(@shapes, "{bank}", "text")
+  speech = find(@shapes, "{bank}", "text").filter(shape => shape.is_in("speech"))
   open_mouths = find(@shapes, "{bank}", "ellipse")
   for at, frame in @frames {
     has_won = at >= 2 + @bout.beats.size and @winning_bank() == bank
@@ -408,10 +408,10 @@ fn swinging(asked_on: Size, topics: [Topic]) -> Screening {
   screen(staged(swing.canal, rivals, scripts))
 }
 
-// How far down the view the top of her bubble is, at the start of a frame. It's 82 high.
+// How far down the view the room for her words begins, at the start of a frame. It's 82 high.
 fn Screening.bubble_top(self, bank: Bank, frame: Int) -> F64 {
-  speech = only(find(@shapes, "{bank}", "text").filter(shape => shape.is_shown[frame]))
-  speech.origins[frame].y - 140.0
+  shown = find(@shapes, "{bank}", "text").filter(shape => shape.is_shown[frame])
+  only(find(shown, "speech", "text")).origins[frame].y - 140.0
 }
 
 test "a guest's own answer stays in view, even when the view has followed the ferry out of her sight" {
@@ -423,13 +423,14 @@ test "a guest's own answer stays in view, even when the view has followed the fe
   is_lost = frames.any(at => Bank.all.any(bank => not 0.0 < usual.bubble_top(bank, at) < 528.0))
   expect is_lost == (asked_on > 10)
   for at in frames {
-    (north, south) = (own.bubble_top(:north, at), own.bubble_top(:south, at))
-    expect 0.0 < north and north + 82.0 < south and south + 82.0 < 610.0
+    [north, south] = Bank.all.filter_map(bank => own.bubble(bank, at)) else panic("both answer")
+    expect in_view.holds(north) and in_view.holds(south) and north.ways_clear_of(south) != []
 
-    // It stays with her for as long as it can.
+    // It stays with her in any beat that begins and ends with room for it there.
     for bank in Bank.all {
-      beside_her = usual.bubble_top(bank, at)
-      if 90.0 <= beside_her <= 438.0 { expect (own.bubble_top(bank, at) - beside_her).abs() < 0.2 }
+      if [at, at + 1].all(frame => 4.0 <= usual.feet(bank, frame).y - 140.0 <= 524.0) {
+        expect own.bubble(bank, at) == usual.bubble(bank, at)
+      }
     }
   }
 }

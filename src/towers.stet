@@ -6,9 +6,10 @@ import ./canal { Bank }
 import ./cloth { cream, ink }
 import ./figures { Grip, Pose }
 import ./manners { Act }
-import ./motion { Curve, Point }
+import ./motion { Curve, Point, samples_per_frame }
 import ./small_talk
 import ./storyboard { Frame }
+import ./view
 
 // Both stand upright in the picture, so the southern one's feet are farther from the water.
 fn feet(bank: Bank) -> Point {
@@ -66,9 +67,11 @@ pub fn draw(bout: Bout, bank: Bank, frames: [Frame], post: [Point], panning: [Po
   for at, frame in frames {
     act = frame.beat.acts.on(bank)
     words = small_talk.words(woman, act) else continue
-    var speech = bubble.draw(words)
-    if act is :answer(line) and small_talk.own_reply(woman, line.topic) is not none {
-      speech = kept_in_view(speech, bank, panning)
+    is_her_own = act is :answer(line) and small_talk.own_reply(woman, line.topic) is not none
+    speech = if is_her_own and not stays_in_view(bank, panning, at) {
+      fixed_in_view(bubble.draw_by_card(words, woman.title(), bank), bank, panning)
+    } else {
+      bubble.draw(words)
     }
 
     bubbles.push(motion.showing(List.filled_by(frames.size, each => each == at), speech))
@@ -80,12 +83,18 @@ pub fn draw(bout: Bout, bank: Bank, frames: [Frame], post: [Point], panning: [Po
     """
 }
 
-// The view can follow the ferry so far into a field that it loses her. Her bubble then stops at the
-// edge that she left by, with room for her rival's on its own side.
-fn kept_in_view(speech: Html, bank: Bank, panning: [Point]) -> Html {
-  (up, down) = if bank is :north { (-24.0, 410.0) } else { (-364.0, 70.0) }
-  shifts = panning.map(scene => Point { x: 0.0, y: scene.y.clamp(up, down) - scene.y })
-  if shifts.all(shift => shift.y == 0.0) { speech } else { motion.moving(shifts, speech) }
+// Whether a bubble at her side is in view for the whole of a frame. If so, her face is too.
+fn stays_in_view(bank: Bank, panning: [Point], frame: Int) -> Bool {
+  panning[frame * samples_per_frame..(frame + 1) * samples_per_frame + 1].all(scene => {
+    y = view.origin.y + scene.y + feet(bank).y
+    0.0 <= y + bubble.top and y + bubble.bottom <= view.height
+  })
+}
+
+// Moves the content's origin from her feet to the view's corner, wherever the scene has gone.
+fn fixed_in_view(content: Html, bank: Bank, panning: [Point]) -> Html {
+  (x, y) = (view.origin.x + feet(bank).x, view.origin.y + feet(bank).y)
+  motion.moving(panning.map(scene => Point { x: -x - scene.x, y: -y - scene.y }), content)
 }
 
 fn rope(grip: Grip, bank: Bank, post: [Point]) -> Html {
