@@ -748,3 +748,179 @@ test "a guest who is out of view has her name on her bubble, and it's clear of h
     expect texts(find(shapes, "north", "text"), frame) == ["Ama", part]
   }
 }
+
+// The ferry's bow is in view, and the field fills the view.
+fn expect_in_a_field(picture: Str, frames: Size, frame: Size, quarter: Int) {
+  shapes = viewer.read(picture, frames, quarter)
+  expect texts(find(shapes, "news", "text"), frame) == ["The ferry has entered a field."]
+
+  view = only(find(shapes, "view", "rect")).area(frame)
+  field = only(shapes.filter(shape => shape.attribute("fill") == "url(#rice)"))
+  expect field.area(frame).holds(view)
+
+  // The bow reaches 108.5 from the towing post.
+  turning =
+    find(shapes, "ferry", "animateTransform").filter(shape => shape.attribute("type") == "rotate")
+  headings = only(turning).attribute("values").split(';').map(viewer.number)
+  post = find(shapes, "ferry", "path")[0].origins[frame]
+  expect view.top < post.y + 108.5 * headings[4 * frame + quarter].to_radians().sin() < view.bottom
+}
+
+test "the ferry is whole and in a field, 95 m from the center line" with scenarios {
+  guests = """
+    guest Ama, who pulls in time
+    rest when beat < 4
+    pull when beat < 7
+    rest when beat < 12
+    pull when beat < 15
+    rest when beat < 20
+    pull when beat < 23
+    rest when beat < 28
+    pull when beat < 31
+    rest when beat < 36
+    pull when beat < 39
+    rest when beat < 44
+    pull when beat < 47
+    rest when beat < 52
+    guest Esi, who pulls in time
+    pull when beat < 7
+    rest when beat < 12
+    pull when beat < 15
+    rest when beat < 20
+    pull when beat < 23
+    rest when beat < 28
+    pull when beat < 31
+    rest when beat < 36
+    pull when beat < 39
+    rest when beat < 44
+    pull when beat < 47
+    rest when beat < 52
+
+    """
+
+  picture = picture_for("--seed 22 --guests guests.txt --follow Ama", guests, """
+                                                         Won  Drawn  Lost  Points
+     1  Comfort, who asks after your mother at the dock   11      3     4      25
+     1  Philomena, who saves herself for later            12      1     5      25
+     3  Ama, who pulls in time                             9      5     4      23
+     4  Ngozi, who returns every question                  9      1     8      19
+     4  Zainab, who turns sociable when losing             9      1     8      19
+     6  Yaa, who asks when the current is hers             9      0     9      18
+     7  Akosua, who never speaks                           7      1    10      15
+     7  Fatou, who does everything on schedule             5      5     8      15
+     9  Esi, who pulls in time                             4      6     8      14
+    10  Bisi, who asks everything at once                  3      1    14       7
+
+    Ama against Akosua: north won, south drew
+    Ama against Comfort: north won, south won
+    Ama against Bisi: north won, south drew
+    Ama against Ngozi: north won, south lost
+    Ama against Fatou: north won, south won
+    Ama against Zainab: north lost, south drew
+    Ama against Philomena: north lost, south won
+    Ama against Yaa: north won, south lost
+    Ama against Esi: north drew, south drew
+
+    Ama (north bank) against Esi (south bank), with 7 changes of lead
+       0  The ladies take their ropes. The ferry is ready.
+       0  Nothing is said.
+       1  The ferry inclines toward Esi.
+       4  The ferry has entered a field.
+       6  The ferry has rejoined the canal.
+       8  The ferry now favors Ama.
+      10  The ferry has entered a field.
+      14  The ferry has rejoined the canal.
+      15  The ferry has gone back to Esi.
+      16  The ferry has entered a field.
+      22  The ferry has rejoined the canal.
+      23  On reflection, the ferry prefers Ama.
+      24  The ferry has entered a field.
+      31  The ferry has rejoined the canal.
+      32  The ferry has entered a field.
+      39  The ferry has rejoined the canal.
+      40  The ferry has entered a field.
+      47  The ferry has rejoined the canal.
+      48  The ferry has entered a field.
+      55  The ferry has rejoined the canal.
+      56  The ferry has arrived in a field. It is a draw.
+      56  The ladies are thanked.
+
+    """)
+
+  expect_in_a_field(picture, frames: 62, frame: 53, quarter: 2)
+}
+
+test "the ferry is whole and in a field, after swinging for a whole match" with scenarios {
+  guests = """
+    guest A, who swings
+    pull when beat > 6 and beat < 10
+    pull when beat > 16 and beat < 20
+    pull when beat > 26 and beat < 30
+    pull when beat > 36 and beat < 40
+    pull when beat > 46 and beat < 50
+    pull when beat > 56 and beat < 60
+    pull when beat > 66 and beat < 70
+    rest
+    guest B, who swings
+    pull when beat < 7
+    pull when beat > 6 and beat < 10
+    pull when beat > 16 and beat < 20
+    pull when beat > 26 and beat < 30
+    pull when beat > 36 and beat < 40
+    pull when beat > 46 and beat < 50
+    pull when beat > 56 and beat < 60
+    pull when beat > 66 and beat < 70
+    rest
+
+    """
+
+  picture = picture_for("--seed 177 --guests guests.txt --follow B", guests, """
+                                                         Won  Drawn  Lost  Points
+     1  Akosua, who never speaks                           9      2     7      20
+     1  Fatou, who does everything on schedule             8      4     6      20
+     3  Bisi, who asks everything at once                  9      1     8      19
+     3  Philomena, who saves herself for later             7      5     6      19
+     5  Ngozi, who returns every question                  8      2     8      18
+     5  Zainab, who turns sociable when losing             8      2     8      18
+     5  A, who swings                                      7      4     7      18
+     8  Comfort, who asks after your mother at the dock    7      3     8      17
+     9  Yaa, who asks when the current is hers             6      4     8      16
+    10  B, who swings                                      4      7     7      15
+
+    B against Akosua: north lost, south lost
+    B against Comfort: north lost, south won
+    B against Bisi: north lost, south drew
+    B against Ngozi: north won, south won
+    B against Fatou: north drew, south lost
+    B against Zainab: north drew, south drew
+    B against Philomena: north lost, south lost
+    B against Yaa: north drew, south won
+    B against A: north drew, south drew
+
+    A (north bank) against B (south bank), with 7 changes of lead
+       0  The ladies take their ropes. The ferry is ready.
+       0  Nothing is said.
+       1  The ferry inclines toward B.
+       5  The ferry has entered a field.
+       9  The ferry has rejoined the canal.
+      10  The ferry now favors A.
+      11  The ferry has entered a field.
+      19  The ferry has rejoined the canal.
+      20  The ferry has gone back to B.
+      21  The ferry has entered a field.
+      30  The ferry has rejoined the canal.
+      31  The ferry has entered a field.
+      40  The ferry has rejoined the canal.
+      41  The ferry has entered a field.
+      50  The ferry has rejoined the canal.
+      51  The ferry has entered a field.
+      60  The ferry has rejoined the canal.
+      61  The ferry has entered a field.
+      70  The ferry has rejoined the canal.
+      71  The ferry has arrived in a field. It is a draw.
+      71  The ladies are thanked.
+
+    """)
+
+  expect_in_a_field(picture, frames: 77, frame: 68, quarter: 1)
+}
