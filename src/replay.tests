@@ -559,3 +559,84 @@ test "in any swing, no bubble is covered, and her own parts are read as hers for
 ) {
   expect_talk_is_readable(talking(swing, from, topics))
 }
+
+// A place on the outline of some part of the ferry, from its towing post, and half its stroke.
+data Dot { place: Place, radius: F64 }
+
+fn Screening.ferry_dots(self) -> List<Dot> {
+  post = @posts()[0]
+  find(@shapes, "ferry", "path").flat_map(path => {
+    (x, y) = (path.origins[0].x - post.x, path.origins[0].y - post.y)
+    radius = max(path.number("stroke-width"), 3.0) / 2.0
+    path.outline().map(place => Dot { place: Place { x: x + place.x, y: y + place.y }, radius })
+  })
+}
+
+fn is_in_view(dots: [Dot], post: Place, degrees: F64) -> Bool {
+  (sin, cos) = (degrees.to_radians().sin(), degrees.to_radians().cos())
+  dots.all(dot => {
+    x = post.x + dot.place.x * cos - dot.place.y * sin
+    y = post.y + dot.place.x * sin + dot.place.y * cos
+    r = dot.radius
+    in_view.holds(Area { left: x - r, top: y - r, right: x + r, bottom: y + r })
+  })
+}
+
+// The hull turns as it moves, so this looks between the quarters too.
+fn expect_whole_ferry_in_view(played: Bout) {
+  quarters = screen_closely(played)
+  dots = quarters[0].ferry_dots()
+  [headings] = quarters[0].turns("ferry") else panic("only the hull turns")
+  posts = quarters.map(seen => seen.posts())
+  for sample in 0..headings.size - 1 {
+    (frame, quarter) = (sample / 4, sample % 4)
+    for part in [0.0, 0.25, 0.5, 0.75] {
+      post = posts[quarter][frame].toward(posts[quarter + 1][frame], part)
+      heading = headings[sample] + (headings[sample + 1] - headings[sample]) * part
+      expect is_in_view(dots, post, heading)
+    }
+  }
+}
+
+// The field fills the view, and the canal is drawn over it where the record puts it.
+fn expect_ground_under_ferry(played: Bout) {
+  quarters = screen_closely(played)
+  for seen in quarters {
+    field = only(seen.landscape_filled_with("rice"))
+    for at in 0..seen.frames.size { expect field.area(at).holds(in_view) }
+  }
+
+  water = only(quarters[0].landscape_filled_with("reach-0"))
+  posts = quarters[0].posts()
+  for at, frame in quarters[0].frames {
+    ferry = frame.beat.before.ferry.position
+    expect (5.0 * (posts[at].x - water.origins[at].x) - F64(ferry.along)).abs() < 0.01
+    expect (5.0 * (posts[at].y - water.origins[at].y) - F64(ferry.across)).abs() < 0.01
+  }
+}
+
+fn swung(swing: Swing) -> Bout {
+  staged(swing.canal, Pair { north: guest(:first), south: guest(:second) }, swing.scripts())
+}
+
+test "a swing can take the ferry 100 m into either field, and it's still whole and on the ground" {
+  starter = each(Bank.all)
+  played = swung(Swing { starter })
+  expect played.beats.any(beat => beat.after.ferry.position.across * starter.sign > 10_000)
+  expect_ground_under_ferry(played)
+  expect_whole_ferry_in_view(played)
+}
+
+test "in any swing, there's field wherever the ferry goes" (swing: Swing) {
+  expect_ground_under_ferry(swung(swing))
+}
+
+test "in any swing, the whole ferry stays in view" (swing: Swing) {
+  expect_whole_ferry_in_view(swung(swing))
+}
+
+test "in any match, the whole ferry is in view and on the ground" (canal: Canal, pairing: Pairing) {
+  played = play(canal, pairing.rivals())
+  expect_ground_under_ferry(played)
+  expect_whole_ferry_in_view(played)
+}
