@@ -25,6 +25,7 @@ None.
     picture for its whole beat, as written, in order and as hers. If she's out of view, her bubble
     bears her name. No bubble covers another.
 14. A guest's own answers change only her words and her gists, and never a match or a score.
+15. In every frame, the whole ferry is in view, on the canal or the field where the match had it.
 
 ## Other rules
 - A woman leads when a beat ends with the ferry on her side of the center line, even in her field.

@@ -13,9 +13,6 @@ import ./towers
 import ./view
 import ./wake
 
-// The view only moves sideways when the ferry is farther than this into a field, which is rare.
-const room_across = 235.0
-
 // A panel of 1148 by 764.
 pub fn draw(bout: Bout, entrants: [Contestant], followed: Contestant? = none) -> Html {
   frames = storyboard.frames(bout)
@@ -25,15 +22,13 @@ pub fn draw(bout: Bout, entrants: [Contestant], followed: Contestant? = none) ->
   headings = course.headings(positions)
   hull = motion.turning(headings, scenery.ferry())
   left_edge = scenery.left_edge_for(positions)
+  depth = scenery.field_depth_for(positions)
   ground: Html = """
-    {scenery.landscape(bout.canal, left_edge)}{wake.draw(bout.rivals, positions, headings)}
+    {scenery.landscape(bout.canal, left_edge, depth)}{wake.draw(bout.rivals, positions, headings)}
     {scenery.markings(bout.rivals, left_edge)}{scenery.spectators(bout.rivals, entrants)}
     """
 
-  panning = positions.map(point => {
-    Point { x: 0.0, y: point.y.clamp(-room_across, room_across) - point.y }
-  })
-
+  panning = view.panning(positions, headings)
   scene: Html = """
     <g id='landscape'>{motion.moving(passing, ground)}</g>
     <g id='ferry'>{motion.moving(drifting, hull)}</g>

@@ -19,7 +19,14 @@ pub fn left_edge_for(positions: [Point]) -> F64 {
   min(-margin, hindmost.x.floor() - 500.0)
 }
 
-pub fn landscape(canal: Canal, left_edge: F64) -> Html {
+// How far both fields go from the center line. Two women who pull in time can swing the ferry past
+// the margin, and the view reaches up to 310 beyond it.
+pub fn field_depth_for(positions: [Point]) -> F64 {
+  farthest = positions.max_by(point => point.y.abs()) else panic("a course has a start")
+  max(margin, farthest.y.abs().ceil() + 500.0)
+}
+
+pub fn landscape(canal: Canal, left_edge: F64, depth: F64) -> Html {
   length = pixels(dock_distance)
   edge = pixels(half_width)
   """
@@ -30,7 +37,7 @@ pub fn landscape(canal: Canal, left_edge: F64) -> Html {
     <path d='M63 18h.1M21 54h.1' stroke='{lime}' stroke-width='7'/></pattern>
     <pattern id='bank' width='24' height='16' y='{-edge}' patternUnits='userSpaceOnUse'>
     <rect width='24' height='16' fill='{orange}'/><path d='M0 16L12 0L24 16Z' fill='{cream}'/></pattern>
-    <rect x='{left_edge}' y='{-margin}' width='{length + margin - left_edge}' height='{2.0 * margin}' fill='url(#rice)'/>
+    <rect x='{left_edge}' y='{-depth}' width='{length + margin - left_edge}' height='{2.0 * depth}' fill='url(#rice)'/>
     <rect x='{left_edge}' y='{-edge - 16.0}' width='{length - left_edge}' height='{2.0 * edge + 32.0}'
       fill='url(#bank)' stroke='{ink}' stroke-width='3'/>
     {List.filled_by(reach_count, index => reach(canal, index, left_edge))}
@@ -124,6 +131,10 @@ pub fn ferry() -> Html {
     <g transform='translate(-46 10)'>{goat()}</g></g>
     """
 }
+
+// At most how far the ferry reaches north or south of its towing post, when it's turned by this
+// much. That goes from the goat's horns to the bow.
+pub fn ferry_reach(degrees: F64) -> F64 { 56.0 + 53.0 * degrees.to_radians().sin().abs() }
 
 fn goat() -> Html {
   """
