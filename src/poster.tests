@@ -164,3 +164,63 @@ test "following a woman changes the replay and its heading, and not the standing
   expect not picture.contains("The match with")
   expect svg(tournament, 388).contains(">The match with the most changes of lead<")
 }
+
+// Each is a character and the way that it runs, if it's a letter. The digit, the comma and the
+// vowel mark are Arabic and Hebrew, but they aren't letters.
+const characters: List<(Text, Text?)> = [
+  ("7", none),
+  (" ", none),
+  ("«", none),
+  ("٣", none),
+  ("،", none),
+  ("\u{5b0}", none),
+  ("🐐", none),
+  ("a", "ltr"),
+  ("Ж", "ltr"),
+  ("力", "ltr"),
+  ("अ", "ltr"),
+  ("ﬁ", "ltr"),
+  ("א", "rtl"),
+  ("ط", "rtl"),
+  ("ﻻ", "rtl"),
+  ("\u{fb2a}", "rtl"),
+  ("ދ", "rtl"),
+  ("ߒ", "rtl"),
+  ("𐴀", "rtl"),
+  ("𞤀", "rtl"),
+]
+
+type Pick = Int where 0 <= it < 20
+type Picks = List<Pick> where it.size <= 32
+
+fn direction_of(text: Shape) -> Text { text.attributes.get("direction") else "ltr" }
+
+fn expect_directions(picks: [Pick]) {
+  said = "(" + picks.map(pick => characters[pick].0).join("") + ")"
+  direction = picks.filter_map(pick => characters[pick].1).first() else "ltr"
+  texts = texts_about("أمل", "רות", habit: said, said: said)
+
+  // There are four parts, a gist and two habits. All else is the program's own, or a name.
+  expect texts.count(text => text.text == said) == 7
+  for text in texts {
+    expect direction_of(text) == if text.text == said { direction[..] } else { "ltr" }
+  }
+}
+
+test "parts, gists and habits run the way of their first letter, and nothing else turns" (
+  picks: Picks,
+) {
+  expect_directions(picks)
+}
+
+test "any letter sets the direction, and no other character does" {
+  expect_directions([each(0..20), each(7, 12)])
+}
+
+test "a gist runs from the right even if it reads like the program's sentence before it" {
+  said = "أمل asks after Efua's mother."
+  shown = texts_about("أمل", "Efua", "pulls", said).filter(text => text.is_in("talk"))
+  expect [2, 4].map(frame => viewer.texts(shown, frame)) == [[said], [said]]
+  expect [2, 4].map(frame => shown.filter(text => text.is_shown[frame]).map(direction_of))
+    == [["ltr"], ["rtl"]]
+}
