@@ -74,6 +74,8 @@ None.
   in a line doesn't start a comment.
 - A part of an answer may hold a colon, and keeps the spaces inside it. It can't hold a `|`.
 - A test's number may have a sign, and any number of digits.
+- A habit that runs from the right still lines up with the others on the left. A name that stands
+  alone is laid out left to right, as it is in the program's sentences.
 - In the picture, words that might overrun their place are squeezed, and never cut.
 - The view can follow the ferry so deep into a field that it loses a woman. If a part of a guest's
   own answer would leave the view at any time in its beat, it stands by her card for that whole

@@ -72,6 +72,10 @@ and each part are 1 to 34 printable characters, and spaces around them are ignor
 topic she gives a stock answer. If the view follows the ferry out of her sight, her own parts appear
 by her card, under her name.
 
+In the picture, each part, gist and habit runs in the direction of its first letter, on all of its
+rows: from the right for Arabic or Hebrew, say, and left to right if it has no letter. The program's
+own sentences stay left to right, whatever names they hold.
+
 `--follow NAME` takes any entrant's exact name, with or without guests. It lists her results from
 each of her own banks, and the commentary and the replay are of her match with the most changes of
 lead.

@@ -62,7 +62,7 @@ fn speech(words: Str) -> Html {
     )
   }
 
-  "<text class='speech' font-size='{print.font_size}' text-anchor='middle' xml:space='{lettering.spacing(words)}'>{spans}</text>"
+  "<text class='speech' font-size='{print.font_size}' text-anchor='middle' direction='{lettering.direction(words)}' xml:space='{lettering.spacing(words)}'>{spans}</text>"
 }
 
 // A row keeps the space that it was broken at, so the rows add up to the words.

@@ -57,11 +57,15 @@ fn row(standing: Standing, layout: Layout) -> Html {
   (name, name_size) = ("{standing.place}. {woman.title()}", layout.size(23, 19))
   name_fit = lettering.fit(name, name_size, :bold, 314 - left)
   habit_fit = lettering.fit(woman.habit(), 15, :normal, 362 - left)
+
+  // A habit that runs from the right is lined up by its end.
+  direction = lettering.direction(woman.habit())
+  anchor: Literal? = if direction is none { none } else { "end" }
   """
     <path d='M14 0H362' stroke='{ink}' stroke-width='2' stroke-dasharray='0 6'/>
     <g transform='translate({layout.size(42, 38)} {layout.size(54, 37)})'>{portrait}</g>
     <text x='{left}' y='{layout.size(27, 19)}' font-size='{name_size}' textLength='{name_fit.length}' lengthAdjust='{name_fit.adjust}'>{name}</text>
-    <text x='{left}' y='{layout.size(45, 35)}' font-size='15' font-style='italic' font-weight='normal' textLength='{habit_fit.length}' lengthAdjust='{habit_fit.adjust}' xml:space='{lettering.spacing(woman.habit())}'>{woman.habit()}</text>
+    <text x='{left}' y='{layout.size(45, 35)}' font-size='15' font-style='italic' font-weight='normal' direction='{direction}' text-anchor='{anchor}' textLength='{habit_fit.length}' lengthAdjust='{habit_fit.adjust}' xml:space='{lettering.spacing(woman.habit())}'>{woman.habit()}</text>
     <text x='360' y='{layout.size(31, 22)}' font-size='{layout.size(28, 24)}' text-anchor='end' fill='{red}'>{points}</text>
     <g transform='translate({left} {layout.size(64, 46)})'><rect y='{-layout.size(12, 6)}' width='{width}' height='{layout.size(25, 12)}' rx='3'
       fill='url(#cloth-{woman.id()})' stroke='{ink}' stroke-width='2'>{unroll}</rect></g>

@@ -41,6 +41,18 @@ pub fn spacing(words: Str) -> Literal? {
   if words.starts_with(" ") or words.contains("  ") { "preserve" } else { none }
 }
 
+// A text element's `direction`, which goes by the first letter. It's none for left to right.
+pub fn direction(words: Str) -> Literal? {
+  letter = try words.char_list().first_where(unicode.is_letter)
+
+  // Unicode keeps these ranges for the scripts that are written from the right.
+  match Int(letter) {
+    0x590..=0x8ff | 0xfb1d..=0xfdff | 0xfe70..=0xfeff => "rtl"
+    0x10800..=0x10fff | 0x1e800..=0x1efff => "rtl"
+    else => none
+  }
+}
+
 test "words are squeezed by their width, and not by their bytes or their accents" {
   expect fit(
     each("Philomena", "Adébísí", "i".repeat(12), "o\u{323}\u{300}".repeat(9)),

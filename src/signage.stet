@@ -7,14 +7,14 @@ import ./contestants { Contestant }
 import ./lettering
 import ./manners { Topic, fresh_jaw }
 import ./motion
-import ./storyboard { Frame }
+import ./storyboard { Caption, Frame }
 
 // A panel of 1148 by 142.
 pub fn captions(bout: Bout, frames: [Frame], followed: Contestant?) -> Html {
   whose: Text = if followed is some(woman) { "{woman.title()}'s" } else { "The" }
   talk = motion.switching(
-    frames.map(frame => frame.caption.talk),
-    sentence => caption("talk", 78, sentence),
+    frames.map(frame => (frame.caption.talk, talk_direction(frame.caption))),
+    ((sentence, direction)) => caption("talk", 78, sentence, direction),
   )
 
   ferry = motion.switching(
@@ -38,9 +38,14 @@ pub fn captions(bout: Bout, frames: [Frame], followed: Contestant?) -> Html {
     """
 }
 
-fn caption(class: Literal, y: Int, sentence: Str) -> Html {
+// The program's own sentences run left to right, even if one begins with an Arabic name.
+fn talk_direction(shown: Caption) -> Literal? {
+  if shown.is_gist { lettering.direction(shown.talk) } else { none }
+}
+
+fn caption(class: Literal, y: Int, sentence: Str, direction: Literal? = none) -> Html {
   fit = lettering.fit(sentence, 36, :normal, 1100)
-  "<text class='{class}' x='574' y='{y}' textLength='{fit.length}' lengthAdjust='{fit.adjust}' xml:space='{lettering.spacing(sentence)}'>{sentence}</text>"
+  "<text class='{class}' x='574' y='{y}' direction='{direction}' textLength='{fit.length}' lengthAdjust='{fit.adjust}' xml:space='{lettering.spacing(sentence)}'>{sentence}</text>"
 }
 
 // A card of 232 by 76, with a tooth for each pull that's left in her jaw, and her unasked
