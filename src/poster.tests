@@ -1,4 +1,5 @@
 // These read the animation back out of the SVG, and compare it with the tournament's record.
+import unicode
 import ./bout { Bout }
 import ./canal { Bank, Canal }
 import ./contestants { Pairing, the_eight }
@@ -96,9 +97,9 @@ test "everything that the poster refers to is defined in it, once" (seed: Int, p
   }
 }
 
-// The texts of a match between two guests, and of the standings. North asks a question, and south
+// The picture of a match between two guests, and of the standings. North asks a question, and south
 // answers it with `said` for the gist and for every line.
-fn texts_about(north: Str, south: Str, habit: Str, said: Str = "Well.") -> List<Shape> {
+fn shapes_about(north: Str, south: Str, habit: Str, said: Str) -> List<Shape> {
   var lineup = Lineup()
   lineup.enter(north, habit)
   lineup.add_rule(Rule { wish: :ask(:mother) })
@@ -109,7 +110,11 @@ fn texts_about(north: Str, south: Str, habit: Str, said: Str = "Well.") -> List<
   played = bout.play(Canal.from_seed(388), Pair { north: entrants[8], south: entrants[9] })
   rows = entrants.map(contestant => Standing { place: 10, contestant, verdicts: [] })
   picture: Html = "{replay.draw(played, entrants)}{leaderboard.draw(rows)}"
-  viewer.read(picture.xml(), storyboard.frames(played).size).filter(shape => shape.tag == "text")
+  viewer.read(picture.xml(), storyboard.frames(played).size)
+}
+
+fn texts_about(north: Str, south: Str, habit: Str, said: Str = "Well.") -> List<Shape> {
+  shapes_about(north, south, habit, said).filter(shape => shape.tag == "text")
 }
 
 test "the longest names and habits are squeezed into the dock, the card, the row and the caption" {
@@ -223,4 +228,81 @@ test "a gist runs from the right even if it reads like the program's sentence be
   expect [2, 4].map(frame => viewer.texts(shown, frame)) == [[said], [said]]
   expect [2, 4].map(frame => shown.filter(text => text.is_shown[frame]).map(direction_of))
     == [["ltr"], ["rtl"]]
+}
+
+// Every character that Unicode lists as an emoji, apart from the plain digits, # and *.
+fn listed_emoji() -> List<Text> {
+  ranges = unicode.property_ranges("Emoji") else panic("it's a property")
+  var listed = List<Text>()
+  for range in ranges.chunks(2) {
+    for code in max(range[0], 128)..=range[1] {
+      character = Char.of(u32(code)) else panic("an emoji is a character")
+      if unicode.grapheme_count("{character}{character}") == 2 { listed.push("{character}") }
+    }
+  }
+
+  listed
+}
+
+// Common fonts draw an emoji 1.25 em wide, whatever the weight of the letters around it.
+fn expect_room_for(emoji: Str, count: Size) {
+  (name, said) = (emoji.repeat(min(count, 12)), emoji.repeat(count))
+  shapes = shapes_about(name, "Efua", habit: said, said: said)
+  var rows = List<(Shape, F64, F64)>()
+  for at, shape in shapes {
+    if shape.tag == "tspan" {
+      text = shapes[at..].first_where(each => each.tag == "text") else panic("a row is in a text")
+      rows.push((shape, text.number("font-size"), 276.0))
+    } else if shape.is_in("talk") or shape.is_in("news") {
+      rows.push((shape, 36.0, 1100.0))
+    } else if not shape.is_in("speech") {
+      room = if shape.is_in("standing") {
+        if shape.text == said { 275.0 } else { 227.0 }
+      } else if shape.is_in("north-card") {
+        122.0
+      } else {
+        114.0
+      }
+
+      rows.push((shape, shape.number("font-size"), room))
+    }
+  }
+
+  for (row, size, room) in rows {
+    if row.attributes.has("textLength") {
+      expect row.number("textLength") <= room
+    } else {
+      expect F64(row.text.count(emoji)) * 1.25 * size <= room
+    }
+  }
+}
+
+test "there's room for any number of each kind of emoji, in parts, gists, names and habits" {
+  emoji = each(
+    "7\u{fe0f}\u{20e3}",
+    "#\u{20e3}",
+    "*\u{fe0f}",
+    "☀\u{fe0f}",
+    "☀",
+    "©",
+    "ℹ",
+    "🐐",
+    "👍🏽",
+    "🇬🇭",
+  )
+  expect_room_for(emoji, each(1..=34))
+}
+
+type Count = Int where 1 <= it <= 34
+
+test "there's room for any emoji" (pick: u16, has_selector: Bool, count: Count) {
+  listed = listed_emoji()
+  expect_room_for(listed[pick % listed.size] + if has_selector { "\u{fe0f}" } else { "" }, count)
+}
+
+test "plain digits aren't given an emoji's width" {
+  digits = each("1234567890", "#*#*#*#*#*")
+  texts = texts_about(digits[..7], "Efua", digits.repeat(2), digits.repeat(2)[..12])
+  expect texts.all(text => not text.attributes.has("textLength"))
+  expect viewer.find(texts, "speech", "text").all(text => text.number("font-size") == 25.0)
 }

@@ -17,7 +17,8 @@ document.querySelectorAll("animate[attributeName=display]").forEach(each => each
 document.querySelectorAll("[display]").forEach(each => each.removeAttribute("display"));
 const texts = [...document.querySelectorAll("text")].map(text => ({
   words: text.textContent,
-  kind: text.getAttribute("class") ?? (text.closest(".standing") ? "standing" : "other"),
+  kind: text.getAttribute("class")
+    ?? (text.closest(".standing") ? "standing" : text.closest("#landscape") ? "dock" : "heading"),
   rows: (text.children.length ? [...text.children] : [text]).map(row =>
     Array.from({ length: row.getNumberOfChars() }, (_, at) => {
       const box = row.getExtentOfChar(at);
@@ -34,6 +35,26 @@ FROM_THE_RIGHT = [
     "(אחד) WWWWWWWW שתים MMMMMMMM שלוש!",
 ]
 FROM_THE_LEFT = ["Accra أمس then.", "«one» אחד two שתים three שלוש!", "12 + 34 = 46?"]
+
+# Each is a name, a habit, and a gist or a part.
+KEYCAP = "7\ufe0f\u20e3"
+EMOJI = [
+    (KEYCAP * 6, KEYCAP * 20, f"Call {KEYCAP * 9} now"),
+    ("☀️" * 5, "☀️" * 17, "☀️" * 10),
+    ("🐐" * 12, "🐐" * 15, "🐐" * 26),
+    ("©️" * 5, "🇬🇭👍🏽" * 8, f"שמש {'☀️' * 30}"),
+]
+
+# The left and right of the room for each kind of text.
+ROOM = {
+    "speech": (84, 380),
+    "talk": (5, 1143),
+    "news": (5, 1143),
+    "heading": (200, 950),
+    "name": (51, 174),
+    "dock": (-58, 58),
+    "standing": (91, 363),
+}
 
 
 def texts_about(name, habit, said):
@@ -79,6 +100,16 @@ def check_directions(said):
         check_order(text, False)
 
 
+def check_widths(name, habit, said):
+    texts = texts_about(name, habit, said)
+    hers = [text for text in texts if text["words"] in (habit, said) or name in text["words"]]
+    assert {text["kind"] for text in hers} == set(ROOM)
+    for text in hers:
+        least, most = ROOM[text["kind"]]
+        for row in text["rows"]:
+            assert all(least - 0.5 < left and right < most for _, left, right in row), text["words"]
+
+
 if not shutil.which("chromium"):
     with open(os.environ["SKIP_FILE"], "w") as reason:
         reason.write("there's no Chromium")
@@ -86,3 +117,5 @@ if not shutil.which("chromium"):
 
 for said in FROM_THE_LEFT + FROM_THE_RIGHT:
     check_directions(said)
+for name, habit, said in EMOJI:
+    check_widths(name, habit, said)
