@@ -77,6 +77,8 @@ None.
 - A habit that runs from the right still lines up with the others on the left. A name that stands
   alone is laid out left to right, as it is in the program's sentences.
 - In the picture, words that might overrun their place are squeezed, and never cut.
+- A symbol such as © gets an emoji's width even where it's drawn as text. A flag, or an emoji with a
+  skin tone, has room for both of its pieces, as some fonts draw them apart.
 - The view can follow the ferry so deep into a field that it loses a woman. If a part of a guest's
   own answer would leave the view at any time in its beat, it stands by her card for that whole
   beat, under her name. Any other bubble leaves with its speaker.

@@ -76,6 +76,11 @@ In the picture, each part, gist and habit runs in the direction of its first let
 rows: from the right for Arabic or Hebrew, say, and left to right if it has no letter. The program's
 own sentences stay left to right, whatever names they hold.
 
+The viewer chooses the font, so parts, gists, names and habits are fitted by an estimate of their
+width. A character that can be drawn as an emoji, such as a keycap or ☀️, gets an emoji's full width
+of 1.3 em, and plain digits keep theirs. One limit remains: characters that a font draws wider than
+the estimate, such as ﷽ or ⸻, can still overrun their place.
+
 `--follow NAME` takes any entrant's exact name, with or without guests. It lists her results from
 each of her own banks, and the commentary and the replay are of her match with the most changes of
 lead.
@@ -160,8 +165,7 @@ seen. Overflow and indexes are checked at run time.
 - **The rest of the characters' habits,** and that each plays the same from either bank.
 
 Nothing checks the artwork itself. The picture has been looked at only in Chromium, and not in
-Georgia, its first choice of font. Long names and answers are fitted by an estimate of their width,
-so one with unusually wide symbols could still overrun its place.
+Georgia, its first choice of font.
 
 ## The code
 In src/, the game is `canal`, `manners`, `contestants`, `bout` and `tournament`. `guest_file` reads

@@ -11,12 +11,33 @@ pub table Weight | percent: Int {
 pub data Fit { length: Int? = none, adjust: Literal? = none }
 
 pub fn fit(words: Str, font_size: Int, weight: Weight, room: Int) -> Fit {
-  if width(words) * weight.percent * font_size <= room * 100 * 100 { return Fit {} }
+  if fine_width(words, weight) * font_size <= room * 100 * 100 { return Fit {} }
   Fit { length: room, adjust: "spacingAndGlyphs" }
 }
 
 // In hundredths of an em, in bold.
-pub fn width(words: Str) -> Int { unicode.nfd(words).char_list().sum(hundredths_of_an_em) }
+pub fn width(words: Str) -> Int { fine_width(words, :bold) / 100 }
+
+const emoji_width = 130
+
+// In ten-thousandths of an em. An emoji is a picture, so a lighter weight doesn't narrow it. One
+// that's made of several, such as a flag, has room for each, as some fonts draw them apart.
+fn fine_width(words: Str, weight: Weight) -> Int {
+  unicode.graphemes(words).list().sum(character => {
+    as_text = unicode.nfd(character).char_list().sum(hundredths_of_an_em) * weight.percent
+    if can_be_emoji(character) { max(as_text, emoji_width * 100) } else { as_text }
+  })
+}
+
+// The first and last code point of each range.
+const emoji_ranges: List<Int> = unicode.property_ranges("Emoji") else panic("it's a property")
+
+// Unicode lists the digits, # and * too, but they're plain without an emoji's selector or a keycap.
+fn can_be_emoji(character: Str) -> Bool {
+  code = Int(character.char_list()[0])
+  (code > 127 or character.contains("\u{fe0f}") or character.contains("\u{20e3}"))
+    and emoji_ranges.chunks(2).any(range => range[0] <= code <= range[1])
+}
 
 fn hundredths_of_an_em(character: Char) -> Int {
   match character {
