@@ -25,3 +25,17 @@ sed -n '/^```$/,/^```$/p' "$(dirname "$0")/../README.md" | grep -v '^```$' > gue
 grep -q '^2  Adjoa, who waits for a fresh rival ' followed
 grep -qxF 'Adjoa against Fatou: north drew, south won' followed
 grep -qxF '  20  The roof has left.' followed
+
+# The picture can't go where the report does.
+is_refused() {
+  status=0
+  "$PROGRAM" "$@" 2> complaint || status=$?
+  [ "$status" = 2 ] && grep -q 'standard output' complaint
+}
+
+is_refused --out /dev/stdout > a.svg
+is_refused --out b.svg > b.svg
+is_refused > ferry.svg
+printed=$(is_refused --out /dev/stdout)
+[ -z "$printed$(cat a.svg b.svg ferry.svg)" ]
+"$PROGRAM" --out /dev/null > /dev/null
