@@ -19,13 +19,14 @@ None.
    woman's habit plays exactly as that woman does, from either bank.
 10. Entering a guest never changes a match between two others.
 11. Following a woman changes no score, and her results are the matches that were scored.
-12. A run that's refused for its guests or for the name to follow prints no report, and leaves the
-    picture alone.
+12. A run that's refused for its guests, for the name to follow or for where the picture would go
+    prints no report, and saves nothing.
 13. When a guest gives an answer of her own, every part that she was given to say can be read in the
     picture for its whole beat, as written, in order and as hers. If she's out of view, her bubble
     bears her name. No bubble covers another.
 14. A guest's own answers change only her words and her gists, and never a match or a score.
 15. In every frame, the whole ferry is in view, on the canal or the field where the match had it.
+16. The picture never goes where the report does, by any name. `--out /dev/null` is always accepted.
 
 ## Other rules
 - A woman leads when a beat ends with the ferry on her side of the center line, even in her field.
@@ -49,7 +50,9 @@ None.
   drifting backward until then.
 - The same seed and guests always give the same tournament. The picture replaces any file of its
   name, unless that's the guests' file, which exits with 2.
-- `--out` refuses a pipe or standard output, where the report goes.
+- Standard output is checked before the guests are read. While it's a terminal, /dev/tty counts as
+  one of its names. If it's /dev/null, a link that leads there is refused, as `--out /dev/stdout` is.
+- Saving to any other named pipe fails with 1.
 
 ## Other rules about guests
 - Guests are entered after the eight, in the file's order. That's the order of play, of tied rows

@@ -14,7 +14,9 @@ SVG of the standings and of the match with the most changes of lead. Open it in 
     31  Her mother is well. The ferry has entered a field.
 
 It exits with 1 if it can't read, save or print, and with 2 for a wrong option, a bad line in the
-guests' file or an unknown name to follow.
+guests' file or an unknown name to follow. It also exits with 2, and saves nothing, if the picture
+would go to standard output by any name, as with `--out /dev/stdout` or `> ferry.svg`.
+`--out /dev/null` is always accepted.
 
 ## The game
 On each beat a woman pulls, rests or asks. Pulling tires her jaw, a tired jaw pulls less, and

@@ -38,6 +38,10 @@ fn main() -> u8 {
 
 fn run(options: Options) {
   path: Path = if options.out is some(file) { file.path() } else { "ferry.svg" }
+  if would_meet_report(path) {
+    fail WrongOption { problem: "the picture can't go to standard output, where the report goes" }
+  }
+
   lineup = if options.guests is some(file) { read_guests(file.path(), path) } else { Lineup() }
   followed: Contestant? = if options.follow is some(name) {
     entrant_named(name, lineup)
@@ -48,6 +52,18 @@ fn run(options: Options) {
   tournament = Tournament.play(Canal.from_seed(options.seed), lineup)
   io.save(path, poster.svg(tournament, options.seed, followed))
   io.write_stdout(report(tournament, followed))
+}
+
+fn would_meet_report(picture: Path) -> Bool {
+  if io.is_same_file(picture, "/dev/stdout") { return not is_dev_null(picture) }
+
+  // This is a name for the terminal, though it counts as a file of its own.
+  Terminal.is_terminal(:output) and io.exists(picture) and io.real_path(picture) == "/dev/tty"
+}
+
+// A link doesn't count, since /dev/stdout is one.
+fn is_dev_null(path: Path) -> Bool {
+  io.stat_no_follow(path)?.kind == :char_device and io.real_path(path) == "/dev/null"
 }
 
 fn read_guests(file: Path, picture: Path) -> Lineup {

@@ -118,6 +118,6 @@ for make_place in PLACES:
             assert run(place.descriptor, out).returncode == 0
         assert place.received() == REPORT * 3 and contents("other.svg") == PICTURE
 
-for out in ["/dev/null", "/dev/../dev/null"]:
+for out in ["/dev/null", "/dev/./null"]:
     assert run(subprocess.DEVNULL, out).returncode == 0
 check_refused(run(subprocess.DEVNULL, "/dev/stdout"))
