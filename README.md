@@ -155,9 +155,16 @@ seen. Overflow and indexes are checked at run time.
   gists against her lines.
 - **Reading the guests' file,** its complaints, which answers it accepts, and that a refusal leaves
   the picture alone.
-- **That a guest's own words are drawn** as written, inside her bubble and in view, and that her gist
-  comes when the stock one would. REVIEWS.md has cases that the tests miss, in which her words are
-  hidden, cut off or out of order. Whether the gist is true is up to her author.
+- **That a guest's own words are drawn** as written and inside her bubble, and that her gist comes
+  when the stock one would. Whether the gist is true is up to her author.
+- **What can be seen deep in a field.** In generated swings to either side, the whole ferry is in
+  view and on the ground, no bubble is covered, and each of a guest's own parts is in view and plainly
+  hers for its whole beat.
+- **The direction of her words, and the room for emoji.** test/look.py measures samples of both in
+  Chromium, and is skipped on a machine without it.
+- **That the picture and the report are kept apart.** test/outputs.py, which needs Python 3.11,
+  tries files, pipes, a socket and a terminal, by their several names. The program can't see where
+  another sends the report on, as with `| tee ferry.svg`.
 - **That a guest who spells out a habit plays its owner's whole match,** from either bank. That's
   tried for all but Ngozi, as no measure says which questions a woman has been asked.
 - **That following a woman** finds her by name, and leaves the standings as they were.
