@@ -3,8 +3,8 @@ import markup
 import unicode
 import ./canal { Bank }
 import ./cloth { ink, red }
-import ./motion { Point }
 import ./lettering
+import ./motion { Point }
 
 // The width that a row of words may take.
 const room = 276

@@ -75,3 +75,13 @@ test "only the widest characters are squeezed" {
   expect expect_shown_in_full(each(narrow).repeat(34)) == []
   expect expect_shown_in_full(each(wide).repeat(34)).has("276")
 }
+
+test "a bubble by her card has room for any name, and sets her words as any bubble does" {
+  (name, length) = each(("Ama", ""), ("W".repeat(12), ""), ("☀️".repeat(12), "276"))
+  words = each("One.", "طار إلى Accra أمس.", "W".repeat(34))
+  drawn = draw_by_card(words, name, each(Bank.all)).xml()
+  expect drawn.contains(speech(words).xml())
+
+  speaker = only(find(viewer.read(drawn, 1), "speaker", "text"))
+  expect speaker.text == name and speaker.attribute("textLength") == length
+}
