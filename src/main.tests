@@ -72,6 +72,10 @@ fn follow_adjoa(guests: Str, gists: [(Int, Str)]) -> Text {
 
 // The options and the files
 
+test "with no options, it plays the eight on canal 388" with scenarios {
+  expect_report("", "", case("no_options.report"))
+}
+
 test "it prints the results, and saves the picture where it's told to" with scenarios {
   tournament = Tournament.play(Canal.from_seed(7))
   with_tool(() => {
@@ -81,6 +85,14 @@ test "it prints the results, and saves the picture where it's told to" with scen
 
     expect run_command("--seed 7").exit_code == 0
     expect read_file("ferry.svg") == read_file("seven.svg")
+  })
+}
+
+test "a seed may be negative, and -o names the picture" with scenarios {
+  with_tool(() => {
+    expect run_command("--seed -2 --follow Philomena -o other.svg")
+      == CommandResult { stdout: case("philomena_followed.report") }
+    expect read_file("other.svg") is not none and read_file("ferry.svg") is none
   })
 }
 
@@ -98,6 +110,15 @@ test "it says so if the picture can't be saved" with scenarios {
       exit_code: 1,
       stderr: "ferry: \"nowhere/a.svg\": no such file or folder\n",
     }
+  })
+}
+
+test "of two files of guests, only the last is read" with scenarios {
+  with_tool(() => {
+    write_file("a.txt", "guest Ama, who pulls\n")
+    write_file("b.txt", "guest Esi, who rests when tired\nrest when jaw < 5\n")
+    expect run_command("--seed 7 --guests a.txt --guests b.txt")
+      == CommandResult { stdout: case("last_guests.report") }
   })
 }
 
@@ -125,6 +146,19 @@ test "a file without guests plays the eight" with scenarios {
   })
 }
 
+test "a file may have a byte-order mark, CR LF, tabs, and numbers of any length" with scenarios {
+  lines = [
+    "\u{feff}# Saved on another computer\r\n",
+    "guest Ama, who is #1 at home\r\n",
+    "\task\troof  when beat > +007 and lead < -20\r\n",
+    "rest when jaw < 7 and to-go < 999999999999999999999999999999 \r\n",
+    "answer\tweather :\tIt is dry: for now.\t| Dry. | So far.\r\n",
+  ]
+
+  arguments = "--seed 0 --guests guests.txt --follow Ama"
+  expect_report(arguments, lines.join(""), case("foreign_file.report"))
+}
+
 test "the first bad line is reported" with scenarios {
   expect_refusal(
     "--guests guests.txt",
@@ -137,6 +171,12 @@ test "the first bad line is reported" with scenarios {
 test "a guest can't take another woman's name" with scenarios {
   guests = "guest Adjoa, who pulls\npull\nguest Comfort, who is an impostor\nrest\n"
   expect_refusal("--guests guests.txt", guests, 2, "line 3: another woman has that name")
+}
+
+test "a fifth guest is refused" with scenarios {
+  guests = ["Ama", "Esi", "Efua", "Adjoa", "Nkechi"].map(name => "guest {name}, who rests\nrest\n")
+  message = "line 9: there is room for only four guests"
+  expect_refusal("--guests guests.txt", guests.join(""), 2, message)
 }
 
 const comforts_double: Str = """
@@ -214,6 +254,21 @@ test "an answer may stand among her rules, and her other answers are the usual o
 test "each of two guests has her own answers, and not the other's" with scenarios {
   arguments = "--seed 17 --guests guests.txt --follow Nkechi"
   expect_report(arguments, case("two_guests_answer.guests"), case("two_guests_answer.report"))
+}
+
+test "a gist is reported even if it reads like the caption before it" with scenarios {
+  guests = """
+    guest Ama, who repeats things
+    answer roof: Zainab inquires about Ama's roof. | You ask. | About my roof. | How kind.
+    rest when jaw < 8 and to-go > 900
+
+    """
+
+  expect_report(
+    "--seed 0 --guests guests.txt --follow Ama",
+    guests,
+    case("repeated_caption.report"),
+  )
 }
 
 test "a faulty answer is refused, as any bad line is" with scenarios {
