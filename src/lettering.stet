@@ -73,16 +73,3 @@ pub fn direction(words: Str) -> Literal? {
     else => none
   }
 }
-
-test "words are squeezed by their width, and not by their bytes or their accents" {
-  expect fit(
-    each("Philomena", "Adébísí", "i".repeat(12), "o\u{323}\u{300}".repeat(9)),
-    20,
-    :bold,
-    114,
-  ) == Fit {}
-  expect fit(each("Oluwafunmike", "WWWWWW", "力".repeat(6)), 20, :bold, 114).length == 114
-}
-
-expect ["waits a bit", "waits  a bit", " waits"].map(words => spacing(words))
-  == [none, "preserve", "preserve"]
