@@ -6,7 +6,8 @@ import ./manners { Pair, Topic, Wish }
 import ./small_talk
 import ./storyboard { Frame }
 import ./tactics { Rule }
-import ./viewer { Area, Place, Shape, find, only, texts }
+import ./tournament { Tournament }
+import ./viewer { Area, Place, Shape, classes_shown, find, only, texts }
 
 data Screening { bout: Bout, frames: List<Frame>, shapes: List<Shape> }
 
@@ -162,11 +163,6 @@ test "up to ten watch, apart from each other, clear of the dock and within the v
       other => (one.x - other.x).abs() >= 70.0 or (one.y - other.y).abs() >= 92.0
     )
   }
-}
-
-// Which of these classes can be seen among some shapes during a frame.
-fn classes_shown(shapes: [Shape], classes: [Str], frame: Int) -> List<Str> {
-  classes.filter(class => shapes.any(shape => shape.is_shown[frame] and shape.is_in(class)))
 }
 
 fn Screening.expect_woman(self, bank: Bank) {
@@ -639,4 +635,12 @@ test "in any match, the whole ferry is in view and on the ground" (canal: Canal,
   played = play(canal, pairing.rivals())
   expect_ground_under_ferry(played)
   expect_whole_ferry_in_view(played)
+}
+
+test "the view follows a ferry that goes deep into a field" {
+  bouts = Tournament.play(Canal { cross_currents: [0, 0, 0, 0, 41, 138, -138, 0] }).bouts
+  expect bouts.any(
+    played => played.beats.any(beat => beat.after.ferry.position.across.abs() > 1250)
+  )
+  for played in bouts { expect_whole_ferry_in_view(played) }
 }

@@ -120,6 +120,11 @@ pub fn texts(shapes: [Shape], frame: Int) -> List<Text> {
   shapes.filter_map(shape => if shape.is_shown[frame] { shape.text } else { none })
 }
 
+// Which of these classes can be seen among some shapes during a frame.
+pub fn classes_shown(shapes: [Shape], classes: [Str], frame: Int) -> List<Str> {
+  classes.filter(class => shapes.any(shape => shape.is_shown[frame] and shape.is_in(class)))
+}
+
 // Every element of a picture, each after those that it holds. They're seen at the start of each
 // frame, or else up to four quarters of the way through it.
 pub fn read(svg: Str, frames: Size, quarter: Int = 0) -> List<Shape> {
