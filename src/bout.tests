@@ -1,8 +1,7 @@
-import ./contestants { Pairing, the_eight }
+import ./canal { calm }
+import ./contestants { Pairing, guest, the_eight }
 import ./guest_file
 import ./manners { Topic }
-
-const calm = Canal { cross_currents: [0; 8] }
 
 fn play_calm(north: Contestant, south: Contestant) -> Bout { play(calm, Pair { north, south }) }
 
@@ -47,8 +46,25 @@ pub data Swing {
   pulls: Pulls = 3,
 }
 
-pub fn Swing.scripts(self) -> Pair<List<Wish>> {
-  Pair { north: @script(:north), south: @script(:south) }
+// Two guests swing the ferry. Both break off to ask each question on its beat, and each has answers
+// of her own on her `topics`.
+pub fn Swing.bout(
+  self,
+  asked: [(Int, Topic)] = [],
+  topics: Pair<List<Topic>> = Pair { north: [], south: [] },
+) -> Bout {
+  var scripts = Pair { north: @script(:north), south: @script(:south) }
+  for (beat, topic) in asked {
+    scripts.north[beat] = :ask(topic)
+    scripts.south[beat] = :ask(topic)
+  }
+
+  rivals = Pair {
+    north: guest(:first, topics: topics.north),
+    south: guest(:second, topics: topics.south),
+  }
+
+  staged(@canal, rivals, scripts)
 }
 
 fn Swing.script(self, bank: Bank) -> List<Wish> {

@@ -1,4 +1,4 @@
-const calm = Canal { cross_currents: [0; reach_count] }
+pub const calm = Canal { cross_currents: [0; reach_count] }
 
 fn resting_at(along: Int, across: Int) -> Ferry { Ferry { position: Vector { along, across } } }
 

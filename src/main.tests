@@ -1,7 +1,8 @@
 // These tests run the real main on a simulated machine. The reports that they expect, and their
 // longer files of guests, are in cases/.
 import server/scenarios { CommandResult, read_file, run_command, write_file }
-import ./viewer { Shape, find, only, texts }
+import ./replay { bubble_area }
+import ./viewer { find, only, texts }
 
 const cases = embed "cases/"
 
@@ -333,11 +334,6 @@ test "a telephone number in keycaps is inside its bubble, unsqueezed" with scena
 
 // Guests who pull in time, and swing the ferry deep into the fields
 
-fn bubble_of(shapes: [Shape], bank: Str, frame: Int) -> Shape {
-  paths = find(shapes, bank, "path")
-  only(paths.filter(path => path.is_shown[frame] and path.attribute("fill") == "#fff"))
-}
-
 test "a guest who is out of view has her name on her bubble, and it's clear of her rival's"
     with scenarios {
   arguments = "--seed 22 --guests guests.txt --follow Ama"
@@ -347,8 +343,9 @@ test "a guest who is out of view has her name on her bubble, and it's clear of h
   view = only(find(shapes, "view", "rect"))
   for at, part in ["One.", "Two.", "Three.", "Four."] {
     frame = 44 + at
-    hers = bubble_of(shapes, "north", frame).area(frame)
-    expect hers.ways_clear_of(bubble_of(shapes, "south", frame).area(frame)) != []
+    hers = bubble_area(shapes, :north, frame) else panic("Ama has no bubble")
+    rivals = bubble_area(shapes, :south, frame) else panic("Esi has no bubble")
+    expect hers.ways_clear_of(rivals) != []
     expect view.area(frame).holds(hers)
     expect texts(find(shapes, "north", "text"), frame) == ["Ama", part]
   }

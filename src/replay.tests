@@ -1,5 +1,5 @@
 // These watch the replay through the viewer, and compare what's seen with the match's record.
-import ./bout { Swing, play, samples, staged }
+import ./bout { Swing, play, samples }
 import ./canal { Canal, Vector }
 import ./contestants { Contestant, Pairing, the_eight, the_twelve, guest }
 import ./manners { Pair, Topic, Wish }
@@ -394,16 +394,6 @@ test "a ferry that nobody pulls drifts backward until dusk, with the canal behin
   screening.expect_captions()
 }
 
-// On one beat of a swing, each of two guests asks after the other's mother.
-fn swinging(asked_on: Size, topics: [Topic]) -> Screening {
-  swing = Swing {}
-  var scripts = swing.scripts()
-  scripts.north[asked_on] = :ask(:mother)
-  scripts.south[asked_on] = :ask(:mother)
-  rivals = Pair { north: guest(:first, topics: topics), south: guest(:second, topics: topics) }
-  screen(staged(swing.canal, rivals, scripts))
-}
-
 // How far down the view the room for her words begins, at the start of a frame. It's 82 high.
 fn Screening.bubble_top(self, bank: Bank, frame: Int) -> F64 {
   shown = find(@shapes, "{bank}", "text").filter(shape => shape.is_shown[frame])
@@ -412,27 +402,31 @@ fn Screening.bubble_top(self, bank: Bank, frame: Int) -> F64 {
 
 test "a guest's own answer stays in view, even when the view has followed the ferry out of her sight" {
   asked_on = each(10, 20, 30, 40)
-  (own, usual) = (swinging(asked_on, [:mother]), swinging(asked_on, []))
+  asked = [(asked_on, Topic.mother)]
+  own = screen(Swing {}.bout(asked, Pair { north: [:mother], south: [:mother] }))
+  usual = screen(Swing {}.bout(asked))
   for bank in Bank.all { own.expect_woman(bank) }
 
   frames = List.filled_by(4, line => 2 + asked_on + 1 + line)
   is_lost = frames.any(at => Bank.all.any(bank => not 0.0 < usual.bubble_top(bank, at) < 528.0))
   expect is_lost == (asked_on > 10)
   for at in frames {
-    [north, south] = Bank.all.filter_map(bank => own.bubble(bank, at)) else panic("both answer")
+    [north, south] =
+      Bank.all.filter_map(bank => bubble_area(own.shapes, bank, at)) else panic("both answer")
     expect in_view.holds(north) and in_view.holds(south) and north.ways_clear_of(south) != []
 
     // It stays with her in any beat that begins and ends with room for it there.
     for bank in Bank.all {
       if [at, at + 1].all(frame => 4.0 <= usual.feet(bank, frame).y - 140.0 <= 524.0) {
-        expect own.bubble(bank, at) == usual.bubble(bank, at)
+        expect bubble_area(own.shapes, bank, at) == bubble_area(usual.shapes, bank, at)
       }
     }
   }
 }
 
-fn Screening.bubble(self, bank: Bank, frame: Int) -> Area? {
-  outlines = find(@shapes, "{bank}", "path")
+// Where a woman's speech bubble is during a frame, if she has one.
+pub fn bubble_area(shapes: [Shape], bank: Bank, frame: Int) -> Area? {
+  outlines = find(shapes, "{bank}", "path")
     .filter(path => path.is_shown[frame] and path.attribute("fill") == "#fff")
   if outlines.is_empty() { none } else { only(outlines).area(frame) }
 }
@@ -464,14 +458,14 @@ fn Screening.obstacles(self, bank: Bank, frame: Int) -> List<Area> {
   ferry = Area { left: x - 109.0, top: y - 109.0, right: x + 109.0, bottom: y + 109.0 }
   var areas = Bank.all.map(each => find(@shapes, "{each}-card", "rect")[0].area(frame))
   areas.extend([ferry, @figure(bank.opposite(), frame)])
-  if @bubble(bank.opposite(), frame) is some(rivals) { areas.push(rivals) }
+  if bubble_area(@shapes, bank.opposite(), frame) is some(rivals) { areas.push(rivals) }
   areas
 }
 
 // Her bubble stays to one side of each obstacle, so they can't meet between the quarters either.
 fn expect_uncovered(quarters: [Screening], bank: Bank, frame: Int) {
   ways = quarters.map(seen => {
-    speech = seen.bubble(bank, frame) else panic("she has no bubble")
+    speech = bubble_area(seen.shapes, bank, frame) else panic("she has no bubble")
     seen.obstacles(bank, frame).map(obstacle => speech.ways_clear_of(obstacle))
   })
 
@@ -482,7 +476,7 @@ fn expect_uncovered(quarters: [Screening], bank: Bank, frame: Int) {
 
 // Her words are in view, and her bubble either points at her or bears her name.
 fn Screening.expect_read_as_hers(self, bank: Bank, frame: Int, part: Str) {
-  speech = @bubble(bank, frame) else panic("she has no bubble")
+  speech = bubble_area(@shapes, bank, frame) else panic("she has no bubble")
   expect in_view.holds(speech)
 
   shown = find(@shapes, "{bank}", "text").filter(shape => shape.is_shown[frame])
@@ -514,27 +508,17 @@ fn expect_talk_is_readable(played: Bout) {
             and small_talk.own_reply(played.rivals.on(bank), line.topic) is some(own) {
           seen.expect_read_as_hers(bank, at, own.lines[line.index])
         } else {
-          expect seen.bubble(bank, at) is some(speech) and seen.points_at(speech, bank, at)
+          expect bubble_area(seen.shapes, bank, at) is some(speech)
+            and seen.points_at(speech, bank, at)
         }
       }
     }
   }
 }
 
-// Both ask about each topic in turn, from this beat on, and have their own answers on `topics`.
-fn talking(swing: Swing, from: Size, topics: Pair<List<Topic>>) -> Bout {
-  var scripts = swing.scripts()
-  for at, topic in [Topic.mother, :roof, :weather] {
-    scripts.north[from + 5 * at] = :ask(topic)
-    scripts.south[from + 5 * at] = :ask(topic)
-  }
-
-  rivals = Pair {
-    north: guest(:first, topics: topics.north),
-    south: guest(:second, topics: topics.south),
-  }
-
-  staged(swing.canal, rivals, scripts)
+// A question on each topic in turn, from this beat on, with time between them for the answers.
+fn every_question(from: Int) -> List<(Int, Topic)> {
+  [(from, :mother), (from + 5, :roof), (from + 10, :weather)]
 }
 
 test "on either bank, her own parts are read as hers for whole beats, while her rival answers too" {
@@ -543,7 +527,8 @@ test "on either bank, her own parts are read as hers for whole beats, while her 
     Pair<List<Topic>> { north: [], south: Topic.all },
   )
 
-  expect_talk_is_readable(talking(Swing { starter: each(Bank.all) }, each(20, 33, 58), topics))
+  swing = Swing { starter: each(Bank.all) }
+  expect_talk_is_readable(swing.bout(every_question(from: each(20, 33, 58)), topics))
 }
 
 type Opening = Int where 0 <= it <= 61
@@ -553,7 +538,7 @@ test "in any swing, no bubble is covered, and her own parts are read as hers for
   from: Opening,
   topics: Pair<List<Topic>>,
 ) {
-  expect_talk_is_readable(talking(swing, from, topics))
+  expect_talk_is_readable(swing.bout(every_question(from), topics))
 }
 
 // A place on the outline of some part of the ferry, from its towing post, and half its stroke.
@@ -611,24 +596,20 @@ fn expect_ground_under_ferry(played: Bout) {
   }
 }
 
-fn swung(swing: Swing) -> Bout {
-  staged(swing.canal, Pair { north: guest(:first), south: guest(:second) }, swing.scripts())
-}
-
 test "a swing can take the ferry 100 m into either field, and it's still whole and on the ground" {
   starter = each(Bank.all)
-  played = swung(Swing { starter })
+  played = Swing { starter }.bout()
   expect played.beats.any(beat => beat.after.ferry.position.across * starter.sign > 10_000)
   expect_ground_under_ferry(played)
   expect_whole_ferry_in_view(played)
 }
 
 test "in any swing, there's field wherever the ferry goes" (swing: Swing) {
-  expect_ground_under_ferry(swung(swing))
+  expect_ground_under_ferry(swing.bout())
 }
 
 test "in any swing, the whole ferry stays in view" (swing: Swing) {
-  expect_whole_ferry_in_view(swung(swing))
+  expect_whole_ferry_in_view(swing.bout())
 }
 
 test "in any match, the whole ferry is in view and on the ground" (canal: Canal, pairing: Pairing) {

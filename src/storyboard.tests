@@ -1,11 +1,9 @@
 import ./bout { cut_off_by_dusk, play, samples, staged }
-import ./canal { Canal }
+import ./canal { Canal, calm }
 import ./contestants { Pairing }
 import ./lineup { Party }
 import ./manners { Wish }
 import ./tournament { Tournament }
-
-const calm = Canal { cross_currents: [0; 8] }
 
 test "the frames are the match's beats, and the ferry is still before and after" (
   canal: Canal,
