@@ -3,7 +3,7 @@ import markup
 import unicode
 import ./canal { Bank }
 import ./cloth { ink, red }
-import ./lettering
+import ./lettering { Label, Paragraph }
 import ./motion { Point }
 
 // The width that a row of words may take.
@@ -42,27 +42,36 @@ pub fn draw_by_card(words: Str, name: Str, bank: Bank) -> Html {
     )
   }
 
-  fit = lettering.fit(name, 20, :bold, room)
+  speaker = Label {
+    class: "speaker",
+    x: 232,
+    y: -143,
+    room,
+    font_size: 20,
+    alignment: :center,
+    fill: red,
+  }
+
   """
     <g transform='translate({place.text()})'>
     <path d='{outline}' fill='#fff' stroke='{ink}' stroke-width='4'/>
-    <text class='speaker' x='232' y='-143' font-size='20' text-anchor='middle' fill='{red}' textLength='{fit.length}' lengthAdjust='{fit.adjust}'>{name}</text>
+    {speaker.set(lettering.name(name))}
     {speech(words)}</g>
     """
 }
 
 fn speech(words: Str) -> Html {
   (print, rows) = typeset(words)
-  var spans = List<Html>()
-  for at, row in rows {
-    y = print.baseline + print.leading * (2 * at + 1 - rows.size) / 2
-    fit = lettering.fit(row, print.font_size, :bold, room)
-    spans.push(
-      "<tspan x='232' y='{y}' textLength='{fit.length}' lengthAdjust='{fit.adjust}'>{row}</tspan>"
-    )
+  paragraph = Paragraph {
+    class: "speech",
+    x: 232,
+    y: print.baseline,
+    room,
+    font_size: print.font_size,
+    leading: print.leading,
   }
 
-  "<text class='speech' font-size='{print.font_size}' text-anchor='middle' direction='{lettering.direction(words)}' xml:space='{lettering.spacing(words)}'>{spans}</text>"
+  paragraph.set(lettering.own_words(words), rows)
 }
 
 // A row keeps the space that it was broken at, so the rows add up to the words.

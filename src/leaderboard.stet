@@ -1,8 +1,9 @@
 // The standings, in which each woman's points are a length of her cloth.
 import markup
 import ./cloth { cream, ink, red }
+import ./contestants { Contestant }
 import ./figures
-import ./lettering
+import ./lettering { Label }
 import ./motion
 import ./tournament { Standing }
 
@@ -47,27 +48,30 @@ fn row(standing: Standing, layout: Layout) -> Html {
   points = standing.points()
   width = points * layout.width_per_point()
   unroll: Html = if points > 0 { motion.unroll(width, F64(points) * seconds_per_point) } else { "" }
-  portrait: Html = if layout.guests == 0 {
-    figures.portrait(woman)
-  } else {
-    "<g transform='scale({F64(layout.size(100, 68)) / 100.0})'>{figures.portrait(woman)}</g>"
+  left = layout.size(94, 80)
+  name = Label { x: left, y: layout.size(27, 19), room: 314 - left, font_size: layout.size(23, 19) }
+  habit = Label {
+    x: left,
+    y: layout.size(45, 35),
+    room: 362 - left,
+    font_size: 15,
+    weight: :normal,
+    font_style: "italic",
   }
 
-  left = layout.size(94, 80)
-  (name, name_size) = ("{standing.place}. {woman.title()}", layout.size(23, 19))
-  name_fit = lettering.fit(name, name_size, :bold, 314 - left)
-  habit_fit = lettering.fit(woman.habit(), 15, :normal, 362 - left)
-
-  // A habit that runs from the right is lined up by its end.
-  direction = lettering.direction(woman.habit())
-  anchor: Literal? = if direction is none { none } else { "end" }
   """
     <path d='M14 0H362' stroke='{ink}' stroke-width='2' stroke-dasharray='0 6'/>
-    <g transform='translate({layout.size(42, 38)} {layout.size(54, 37)})'>{portrait}</g>
-    <text x='{left}' y='{layout.size(27, 19)}' font-size='{name_size}' textLength='{name_fit.length}' lengthAdjust='{name_fit.adjust}'>{name}</text>
-    <text x='{left}' y='{layout.size(45, 35)}' font-size='15' font-style='italic' font-weight='normal' direction='{direction}' text-anchor='{anchor}' textLength='{habit_fit.length}' lengthAdjust='{habit_fit.adjust}' xml:space='{lettering.spacing(woman.habit())}'>{woman.habit()}</text>
+    <g transform='translate({layout.size(42, 38)} {layout.size(54, 37)})'>{portrait(woman, layout.size(100, 68))}</g>
+    {name.set(lettering.name("{standing.place}. {woman.title()}"))}
+    {habit.set(lettering.own_words(woman.habit()))}
     <text x='360' y='{layout.size(31, 22)}' font-size='{layout.size(28, 24)}' text-anchor='end' fill='{red}'>{points}</text>
     <g transform='translate({left} {layout.size(64, 46)})'><rect y='{-layout.size(12, 6)}' width='{width}' height='{layout.size(25, 12)}' rx='3'
       fill='url(#cloth-{woman.id()})' stroke='{ink}' stroke-width='2'>{unroll}</rect></g>
     """
+}
+
+// Portraits shrink with the rows. One that's at full size needs no group to scale it.
+fn portrait(woman: Contestant, percent: Int) -> Html {
+  if percent == 100 { return figures.portrait(woman) }
+  "<g transform='scale({F64(percent) / 100.0})'>{figures.portrait(woman)}</g>"
 }

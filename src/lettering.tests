@@ -1,5 +1,4 @@
 // Most of these draw a guest's words wherever the picture has them, and read them back.
-import markup
 import ./bout
 import ./canal { Canal }
 import ./leaderboard

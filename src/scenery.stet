@@ -5,7 +5,7 @@ import ./cloth { cobalt, cream, green, ink, lime, magenta, orange, red, saffron,
 import ./contestants { Contestant }
 import ./course { pixels }
 import ./figures
-import ./lettering
+import ./lettering { Label }
 import ./manners { Pair }
 import ./motion { Point, tenths }
 
@@ -77,13 +77,13 @@ fn reach(canal: Canal, index: Int, left_edge: F64) -> Html {
 fn slipway(bank: Bank, woman: Contestant) -> Html {
   edge = pixels(half_width)
   top = if bank is :north { -edge } else { 0.0 }
-  fit = lettering.fit(woman.title(), 20, :bold, 114)
+  sign = Label { y: 7, room: 114, font_size: 20, alignment: :center }
   """
     <g transform='translate({pixels(dock_distance)} {top})'>
     <rect width='200' height='{edge}' fill='url(#cloth-{woman.id()})' stroke='{ink}' stroke-width='6'/>
     <g transform='translate(218 {edge / 2.0}) rotate(90)'>
     <rect x='{-edge / 2.0}' y='-18' width='{edge}' height='36' fill='{cream}' stroke='{ink}' stroke-width='6'/>
-    <text y='7' font-size='20' text-anchor='middle' textLength='{fit.length}' lengthAdjust='{fit.adjust}'>{woman.title()}</text></g></g>
+    {sign.set(lettering.name(woman.title()))}</g></g>
     """
 }
 

@@ -4,24 +4,18 @@ import ./bout { Bout }
 import ./canal { Bank }
 import ./cloth { cream, ink, red, saffron, turquoise }
 import ./contestants { Contestant }
-import ./lettering
+import ./lettering { Label, Words }
 import ./manners { Topic, fresh_jaw }
 import ./motion
 import ./storyboard { Caption, Frame }
 
+const caption_size = 36
+
 // A panel of 1148 by 142.
 pub fn captions(bout: Bout, frames: [Frame], followed: Contestant?) -> Html {
   whose: Text = if followed is some(woman) { "{woman.title()}'s" } else { "The" }
-  talk = motion.switching(
-    frames.map(frame => (frame.caption.talk, talk_direction(frame.caption))),
-    ((sentence, direction)) => caption("talk", 78, sentence, direction),
-  )
-
-  ferry = motion.switching(
-    frames.map(frame => frame.caption.ferry),
-    sentence => caption("news", 121, sentence),
-  )
-
+  talk = caption_row("talk", 78, frames.map(frame => talk_words(frame.caption)))
+  ferry = caption_row("news", 121, frames.map(frame => lettering.sentence(frame.caption.ferry)))
   beats = motion.switching(frames.map(frame => frame.played), played => {
     "<text class='beats' x='24' y='30'>Beats: {played} of {bout.beats.size}</text>"
   })
@@ -34,25 +28,34 @@ pub fn captions(bout: Bout, frames: [Frame], followed: Contestant?) -> Html {
     <rect width='1148' height='142' rx='14' stroke='{cream}' stroke-width='5'/>
     <g font-size='19' fill='{saffron}'>{beats}{changes}
     <text x='574' y='30' text-anchor='middle' fill='{turquoise}'>{whose} match with the most changes of lead</text></g>
-    <g font-size='36' font-weight='normal' text-anchor='middle' fill='{cream}'>{talk}{ferry}</g>
+    <g font-size='{caption_size}' font-weight='normal' text-anchor='middle' fill='{cream}'>{talk}{ferry}</g>
     """
 }
 
-// The program's own sentences run left to right, even if one begins with an Arabic name.
-fn talk_direction(shown: Caption) -> Literal? {
-  if shown.is_gist { lettering.direction(shown.talk) } else { none }
+fn talk_words(shown: Caption) -> Words {
+  if shown.is_gist { lettering.own_words(shown.talk) } else { lettering.sentence(shown.talk) }
 }
 
-fn caption(class: Literal, y: Int, sentence: Str, direction: Literal? = none) -> Html {
-  fit = lettering.fit(sentence, 36, :normal, 1100)
-  "<text class='{class}' x='574' y='{y}' direction='{direction}' textLength='{fit.length}' lengthAdjust='{fit.adjust}' xml:space='{lettering.spacing(sentence)}'>{sentence}</text>"
+fn caption_row(class: Literal, y: Int, by_frame: [Words]) -> Html {
+  label = Label {
+    class,
+    x: 574,
+    y,
+    room: 1100,
+    font_size: caption_size,
+    weight: :normal,
+    alignment: :center,
+    is_inherited: true,
+  }
+
+  motion.switching(by_frame, words => label.set(words))
 }
 
 // A card of 232 by 76, with a tooth for each pull that's left in her jaw, and her unasked
 // questions.
 pub fn card(bout: Bout, bank: Bank, frames: [Frame]) -> Html {
   woman = bout.rivals.on(bank)
-  fit = lettering.fit(woman.title(), 20, :bold, 122)
+  name = Label { class: "name", x: 51, y: 32, room: 122, font_size: 20 }
   jaw = motion.switching(frames.map(frame => frame.beat.before.women.on(bank).jaw), teeth)
   questions = motion.switching(
     frames.map(frame => Topic.all.size - frame.beat.after.women.on(bank).asked.size),
@@ -63,7 +66,7 @@ pub fn card(bout: Bout, bank: Bank, frames: [Frame]) -> Html {
     <rect width='232' height='76' rx='10' fill='{cream}' stroke='{ink}' stroke-width='4'/>
     <circle cx='26' cy='25' r='18' fill='{cloth.dyes(woman).ground}' stroke='{ink}' stroke-width='2'/>
     <use href='#motif-{woman.id()}' transform='translate(26 25) scale(.8)'/>
-    <text class='name' x='51' y='32' font-size='20' textLength='{fit.length}' lengthAdjust='{fit.adjust}'>{woman.title()}</text>{questions}
+    {name.set(lettering.name(woman.title()))}{questions}
     <text x='11' y='64' font-size='15'>Jaw</text>
     <rect x='50' y='48' width='{fresh_jaw * 14 + 4}' height='20' rx='5' fill='{red}'/>{jaw}
     """
