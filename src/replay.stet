@@ -9,7 +9,7 @@ import ./motion { Point }
 import ./scenery
 import ./signage
 import ./storyboard
-import ./towers
+import ./strongwoman
 import ./view
 import ./wake
 
@@ -32,7 +32,7 @@ pub fn draw(bout: Bout, entrants: [Contestant], followed: Contestant? = none) ->
   scene: Html = """
     <g id='landscape'>{motion.moving(passing, ground)}</g>
     <g id='ferry'>{motion.moving(drifting, hull)}</g>
-    {Bank.all.map(bank => towers.draw(bout, bank, frames, drifting, panning))}
+    {Bank.all.map(bank => strongwoman.draw(bout, bank, frames, drifting, panning))}
     {motion.moving(drifting, scenery.towing_post())}
     """
 
