@@ -5,6 +5,7 @@ import ./canal { Bank }
 import ./cloth { ink, red }
 import ./lettering { Label, Paragraph }
 import ./motion { Point }
+import ./view
 
 // The width that a row of words may take.
 const room = 276
@@ -28,20 +29,22 @@ pub fn draw(words: Str) -> Html {
     """
 }
 
-// This one bears her name and points at her card, and its origin is the view's corner. It stands
-// astern of the ferry, and the women and their other bubbles are all ahead, so none can meet it.
+// This one bears her name and points at her card, and its origin is the view's corner.
 pub fn draw_by_card(words: Str, name: Str, bank: Bank) -> Html {
-  (place, outline): (Point, Literal) = match bank {
+  // `tip` is the end of the outline's tail.
+  (tip, outline): (Point, Literal) = match bank {
     :north => (
-      Point { x: -68.0, y: 280.0 },
+      Point { x: 110.0, y: -185.0 },
       "M104-168H114L110-185L138-168H360q22 0 22 22V-80q0 22-22 22H104q-22 0-22-22V-146q0-22 22-22Z",
     )
     :south => (
-      Point { x: -68.0, y: 556.0 },
+      Point { x: 110.0, y: -41.0 },
       "M104-168H360q22 0 22 22V-80q0 22-22 22H138L110-41L114-58H104q-22 0-22-22V-146q0-22 22-22Z",
     )
   }
 
+  spot = view.spot_by_card(bank)
+  place = Point { x: spot.x - tip.x, y: spot.y - tip.y }
   speaker = Label {
     class: "speaker",
     x: 232,

@@ -21,11 +21,10 @@ pub fn draw(bout: Bout, entrants: [Contestant], followed: Contestant? = none) ->
   drifting = positions.map(point => Point { x: 0.0, y: point.y })
   headings = course.headings(positions)
   hull = motion.turning(headings, scenery.ferry())
-  left_edge = scenery.left_edge_for(positions)
-  depth = scenery.field_depth_for(positions)
+  extent = view.extent_for(positions)
   ground: Html = """
-    {scenery.landscape(bout.canal, left_edge, depth)}{wake.draw(bout.rivals, positions, headings)}
-    {scenery.markings(bout.rivals, left_edge)}{scenery.spectators(bout.rivals, entrants)}
+    {scenery.landscape(bout.canal, extent)}{wake.draw(bout.rivals, positions, headings)}
+    {scenery.markings(bout.rivals, extent.left)}{scenery.spectators(bout.rivals, entrants)}
     """
 
   panning = view.panning(positions, headings)
@@ -41,8 +40,8 @@ pub fn draw(bout: Bout, entrants: [Contestant], followed: Contestant? = none) ->
     <g clip-path='url(#view)'>
     <g id='scene' transform='translate({view.origin.text()})'>{motion.moving(panning, scene)}</g></g>
     <rect width='{view.width}' height='{view.height}' rx='14' fill='none' stroke='{ink}' stroke-width='5'/>
-    <g id='north-card' transform='translate(14 14)'>{signage.card(bout, :north, frames)}</g>
-    <g id='south-card' transform='translate(14 520)'>{signage.card(bout, :south, frames)}</g>
-    <g id='captions' transform='translate(0 622)'>{signage.captions(bout, frames, followed)}</g>
+    <g id='north-card' transform='translate({view.card_corner(:north).text()})'>{signage.card(bout, :north, frames)}</g>
+    <g id='south-card' transform='translate({view.card_corner(:south).text()})'>{signage.card(bout, :south, frames)}</g>
+    <g id='captions' transform='translate(0 {view.height + 12.0})'>{signage.captions(bout, frames, followed)}</g>
     """
 }

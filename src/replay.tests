@@ -531,6 +531,18 @@ test "on either bank, her own parts are read as hers for whole beats, while her 
   expect_talk_is_readable(swing.bout(every_question(from: each(20, 33, 58)), topics))
 }
 
+test "a bubble by her card is lined up with it, just off the edge that faces the canal" {
+  everything = Pair<List<Topic>> { north: Topic.all, south: Topic.all }
+  screening = screen(Swing {}.bout(every_question(from: 33), everything))
+  bank = each(Bank.all)
+  names = find(find(screening.shapes, "{bank}", "text"), "speaker", "text")
+  at = names[0].is_shown.find(true) else panic("it's never shown")
+  speech = bubble_area(screening.shapes, bank, at) else panic("she has no bubble")
+  card = find(screening.shapes, "{bank}-card", "rect")[0].area(at)
+  gap = if bank is :north { speech.top - card.bottom } else { card.top - speech.bottom }
+  expect 0.0 < gap < 5.0 and speech.left == card.left
+}
+
 type Opening = Int where 0 <= it <= 61
 
 test "in any swing, no bubble is covered, and her own parts are read as hers for whole beats" (

@@ -9,24 +9,11 @@ import ./lettering { Label }
 import ./manners { Pair }
 import ./motion { Point, tenths }
 
-// How far the landscape goes on around the course, which is farther than can be seen.
-const margin = 1200.0
+// Where the landscape begins and ends, and how far both fields go from the center line.
+pub data Extent { left: F64, right: F64, depth: F64 }
 
-// Where the landscape begins. A ferry that nobody pulls drifts back farther than the margin allows
-// for, as the view reaches 470 behind it.
-pub fn left_edge_for(positions: [Point]) -> F64 {
-  hindmost = positions.min_by(point => point.x) else panic("a course has a start")
-  min(-margin, hindmost.x.floor() - 500.0)
-}
-
-// How far both fields go from the center line. Two women who pull in time can swing the ferry past
-// the margin, and the view reaches up to 310 beyond it.
-pub fn field_depth_for(positions: [Point]) -> F64 {
-  farthest = positions.max_by(point => point.y.abs()) else panic("a course has a start")
-  max(margin, farthest.y.abs().ceil() + 500.0)
-}
-
-pub fn landscape(canal: Canal, left_edge: F64, depth: F64) -> Html {
+pub fn landscape(canal: Canal, extent: Extent) -> Html {
+  Extent { left, right, depth } = extent
   length = pixels(dock_distance)
   edge = pixels(half_width)
   """
@@ -37,10 +24,10 @@ pub fn landscape(canal: Canal, left_edge: F64, depth: F64) -> Html {
     <path d='M63 18h.1M21 54h.1' stroke='{lime}' stroke-width='7'/></pattern>
     <pattern id='bank' width='24' height='16' y='{-edge}' patternUnits='userSpaceOnUse'>
     <rect width='24' height='16' fill='{orange}'/><path d='M0 16L12 0L24 16Z' fill='{cream}'/></pattern>
-    <rect x='{left_edge}' y='{-depth}' width='{length + margin - left_edge}' height='{2.0 * depth}' fill='url(#rice)'/>
-    <rect x='{left_edge}' y='{-edge - 16.0}' width='{length - left_edge}' height='{2.0 * edge + 32.0}'
+    <rect x='{left}' y='{-depth}' width='{right - left}' height='{2.0 * depth}' fill='url(#rice)'/>
+    <rect x='{left}' y='{-edge - 16.0}' width='{length - left}' height='{2.0 * edge + 32.0}'
       fill='url(#bank)' stroke='{ink}' stroke-width='3'/>
-    {List.filled_by(reach_count, index => reach(canal, index, left_edge))}
+    {List.filled_by(reach_count, index => reach(canal, index, left))}
     """
 }
 

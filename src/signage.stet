@@ -51,8 +51,9 @@ fn caption_row(class: Literal, y: Int, by_frame: [Words]) -> Html {
   motion.switching(by_frame, words => label.set(words))
 }
 
-// A card of 232 by 76, with a tooth for each pull that's left in her jaw, and her unasked
-// questions.
+pub const card_height = 76.0
+
+// A woman's card has a tooth for each pull that's left in her jaw, and her unasked questions.
 pub fn card(bout: Bout, bank: Bank, frames: [Frame]) -> Html {
   woman = bout.rivals.on(bank)
   name = Label { class: "name", x: 51, y: 32, room: 122, font_size: 20 }
@@ -63,7 +64,7 @@ pub fn card(bout: Bout, bank: Bank, frames: [Frame]) -> Html {
   )
 
   """
-    <rect width='232' height='76' rx='10' fill='{cream}' stroke='{ink}' stroke-width='4'/>
+    <rect width='232' height='{card_height}' rx='10' fill='{cream}' stroke='{ink}' stroke-width='4'/>
     <circle cx='26' cy='25' r='18' fill='{cloth.dyes(woman).ground}' stroke='{ink}' stroke-width='2'/>
     <use href='#motif-{woman.id()}' transform='translate(26 25) scale(.8)'/>
     {name.set(lettering.name(woman.title()))}{questions}

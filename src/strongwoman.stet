@@ -6,7 +6,7 @@ import ./canal { Bank }
 import ./cloth { cream, ink }
 import ./figures { Grip, Pose }
 import ./manners { Act }
-import ./motion { Curve, Point, samples_per_frame }
+import ./motion { Curve, Point }
 import ./small_talk
 import ./storyboard { Frame }
 import ./view
@@ -68,8 +68,11 @@ pub fn draw(bout: Bout, bank: Bank, frames: [Frame], post: [Point], panning: [Po
     act = frame.beat.acts.on(bank)
     words = small_talk.words(woman, act) else continue
     is_her_own = act is :answer(line) and small_talk.own_reply(woman, line.topic) is not none
-    speech = if is_her_own and not stays_in_view(bank, panning, at) {
-      fixed_in_view(bubble.draw_by_card(words, woman.title(), bank), bank, panning)
+
+    // If a bubble at her side is in view, her face is too.
+    speech = if is_her_own
+        and not view.shows_throughout(panning, at, feet(bank), bubble.top, bubble.bottom) {
+      view.pinned(panning, feet(bank), bubble.draw_by_card(words, woman.title(), bank))
     } else {
       bubble.draw(words)
     }
@@ -81,20 +84,6 @@ pub fn draw(bout: Bout, bank: Bank, frames: [Frame], post: [Point], panning: [Po
     <g id='{bank}'><g transform='translate({feet(bank).text()})'>
     {figures.animated(woman, poses, is_walking)}{bubbles}</g>{ropes}</g>
     """
-}
-
-// Whether a bubble at her side is in view for the whole of a frame. If so, her face is too.
-fn stays_in_view(bank: Bank, panning: [Point], frame: Int) -> Bool {
-  panning[frame * samples_per_frame..(frame + 1) * samples_per_frame + 1].all(scene => {
-    y = view.origin.y + scene.y + feet(bank).y
-    0.0 <= y + bubble.top and y + bubble.bottom <= view.height
-  })
-}
-
-// Moves the content's origin from her feet to the view's corner, wherever the scene has gone.
-fn fixed_in_view(content: Html, bank: Bank, panning: [Point]) -> Html {
-  (x, y) = (view.origin.x + feet(bank).x, view.origin.y + feet(bank).y)
-  motion.moving(panning.map(scene => Point { x: -x - scene.x, y: -y - scene.y }), content)
 }
 
 fn rope(grip: Grip, bank: Bank, post: [Point]) -> Html {
