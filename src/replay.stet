@@ -42,6 +42,6 @@ pub fn draw(bout: Bout, entrants: [Contestant], followed: Contestant? = none) ->
     <rect width='{view.width}' height='{view.height}' rx='14' fill='none' stroke='{ink}' stroke-width='5'/>
     <g id='north-card' transform='translate({view.card_corner(:north).text()})'>{signage.card(bout, :north, frames)}</g>
     <g id='south-card' transform='translate({view.card_corner(:south).text()})'>{signage.card(bout, :south, frames)}</g>
-    <g id='captions' transform='translate(0 {view.height + 12.0})'>{signage.captions(bout, frames, followed)}</g>
+    <g id='captions' transform='translate(0 {view.height + 12.0})'>{signage.caption_panel(bout, frames, followed)}</g>
     """
 }

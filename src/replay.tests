@@ -1,6 +1,7 @@
 // These watch the replay through the viewer, and compare what's seen with the match's record.
 import ./bout { Swing, play, samples }
 import ./canal { Canal, Vector }
+import ./captions
 import ./contestants { Contestant, Pairing, the_eight, the_twelve, guest }
 import ./manners { Pair, Topic, Wish }
 import ./small_talk
@@ -295,10 +296,11 @@ test "each card has its own woman's name, cloth, jaw and questions" {
 
 fn Screening.expect_captions(self) {
   lines = ["talk", "news", "beats", "changes"].map(class => find(@shapes, class, "text"))
+  due = captions.for_frames(@bout, @frames)
   for at, frame in @frames {
     expect lines.map(line => texts(line, at)) == [
-      [frame.caption.talk],
-      [frame.caption.ferry],
+      [due[at].talk.sentence],
+      [due[at].ferry],
       ["Beats: {frame.played} of {@bout.beats.size}"],
       ["Changes of lead: {frame.lead_changes}"],
     ]
@@ -383,11 +385,12 @@ test "a ferry that nobody pulls drifts backward until dusk, with the canal behin
       .first_where(shape => shape.attribute("d").ends_with(" 0H2400"))
     else panic("there's no center line")
   line_start = viewer.place(line.attribute("d")[1..].trim_suffix("H2400")).x
+  due = captions.for_frames(screening.bout, screening.frames)
   for at, frame in screening.frames {
     start = screening.spot(Vector {}, at)
     expect (line.origins[at].x - start.x).abs() < 0.01 and start.x + line_start <= 0.0
     expect layers.all(layer => layer.covers(Place { x: 0.0, y: start.y }, at))
-    expect frame.played < 72 or frame.caption.ferry == "It is too dark to continue. It is a draw."
+    expect frame.played < 72 or due[at].ferry == "It is too dark to continue. It is a draw."
   }
 
   screening.expect_wake()

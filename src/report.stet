@@ -1,8 +1,9 @@
 // What the command prints.
 import unicode
 import ./bout { Bout, lead_changes }
+import ./captions { Caption, Talk }
 import ./contestants { Contestant }
-import ./storyboard { Caption }
+import ./storyboard
 import ./tournament { Standing, Tournament }
 
 pub fn report(tournament: Tournament, followed: Contestant? = none) -> Text {
@@ -29,19 +30,17 @@ fn results_of(tournament: Tournament, woman: Contestant) -> Text {
 
 // Each sentence of the captions as it comes up, after the number of beats played by then.
 fn commentary(bout: Bout) -> Text {
-  var text = "", shown = Caption { talk: "", ferry: "" }
-  for frame in storyboard.frames(bout) {
+  frames = storyboard.frames(bout)
+  var text = "", shown = Caption { talk: Talk { sentence: "" }, ferry: "" }
+  for at, caption in captions.for_frames(bout, frames) {
     var news = List<Text>()
-    if frame.caption.talk != shown.talk or frame.caption.is_gist != shown.is_gist {
-      news.push(frame.caption.talk)
-    }
-
-    if frame.caption.ferry != shown.ferry { news.push(frame.caption.ferry) }
+    if caption.talk != shown.talk { news.push(caption.talk.sentence) }
+    if caption.ferry != shown.ferry { news.push(caption.ferry) }
     if not news.is_empty() {
-      text.add("{"{frame.played}".pad_start(4)}  {news.join(" ")}\n")
+      text.add("{"{frames[at].played}".pad_start(4)}  {news.join(" ")}\n")
     }
 
-    shown = frame.caption
+    shown = caption
   }
 
   text

@@ -2,20 +2,22 @@
 import markup
 import ./bout { Bout }
 import ./canal { Bank }
+import ./captions { Talk }
 import ./cloth { cream, ink, red, saffron, turquoise }
 import ./contestants { Contestant }
 import ./lettering { Label, Words }
 import ./manners { Topic, fresh_jaw }
 import ./motion
-import ./storyboard { Caption, Frame }
+import ./storyboard { Frame }
 
 const caption_size = 36
 
 // A panel of 1148 by 142.
-pub fn captions(bout: Bout, frames: [Frame], followed: Contestant?) -> Html {
+pub fn caption_panel(bout: Bout, frames: [Frame], followed: Contestant?) -> Html {
   whose: Text = if followed is some(woman) { "{woman.title()}'s" } else { "The" }
-  talk = caption_row("talk", 78, frames.map(frame => talk_words(frame.caption)))
-  ferry = caption_row("news", 121, frames.map(frame => lettering.sentence(frame.caption.ferry)))
+  shown = captions.for_frames(bout, frames)
+  talk = caption_row("talk", 78, shown.map(caption => talk_words(caption.talk)))
+  ferry = caption_row("news", 121, shown.map(caption => lettering.sentence(caption.ferry)))
   beats = motion.switching(frames.map(frame => frame.played), played => {
     "<text class='beats' x='24' y='30'>Beats: {played} of {bout.beats.size}</text>"
   })
@@ -32,8 +34,8 @@ pub fn captions(bout: Bout, frames: [Frame], followed: Contestant?) -> Html {
     """
 }
 
-fn talk_words(shown: Caption) -> Words {
-  if shown.is_gist { lettering.own_words(shown.talk) } else { lettering.sentence(shown.talk) }
+fn talk_words(talk: Talk) -> Words {
+  if talk.is_gist { lettering.own_words(talk.sentence) } else { lettering.sentence(talk.sentence) }
 }
 
 fn caption_row(class: Literal, y: Int, by_frame: [Words]) -> Html {

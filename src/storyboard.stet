@@ -1,19 +1,17 @@
-// A recorded match as a run of captioned frames, each one beat long. There's a still opening, then
-// the beats as they were played, and then a still ending in which any answer is finished.
+// A recorded match as a run of frames, each one beat long. There's a still opening, then the beats
+// as they were played, and then a still ending in which any answer is finished.
 import ./bout { Beat, Bout, State, crossings, lead_changes }
-import ./canal { Bank, Vector }
-import ./contestants { Contestant }
-import ./manners { Act, Pair, Topic, is_polite, turn_after_match }
+import ./canal { Bank }
+import ./manners { Pair, is_polite, turn_after_match }
 import ./small_talk
 
 pub const opening_frames = 2
-const closing_frames = 4
 
-// A caption has a sentence on the conversation and one on the ferry. Each stays up while it's true.
-pub data Caption { talk: Text, ferry: Text, is_gist: Bool = false }
+// These come after any answer has been finished, so nobody talks in them.
+pub const closing_frames = 4
 
 // `played` counts the match's beats that were over when this frame began.
-pub data Frame { beat: Beat, played: Size, lead_changes: Int, caption: Caption }
+pub data Frame { beat: Beat, played: Size, lead_changes: Int }
 
 pub fn frames(bout: Bout) -> List<Frame> {
   // The replay is given the very beats that were scored.
@@ -42,19 +40,10 @@ pub fn frames(bout: Bout) -> List<Frame> {
   claim every frame in result { is_mannerly(frame.beat) }
 
   beats = with_opening_and_ending(bout)
-  talk = talk_captions(bout, beats)
-  var frames = List<Frame>(), ferry = "The ferry is ready."
+  var frames = List<Frame>()
   for at, beat in beats {
     played = (at - opening_frames).clamp(0, bout.beats.size)
-    changes = lead_changes(bout.beats[..played])
-    if played == bout.beats.size {
-      ferry = verdict(bout)
-    } else if played > 0 and ferry_news(bout, played, changes) is some(news) {
-      ferry = news
-    }
-
-    caption = Caption { talk: talk[at].sentence, ferry, is_gist: talk[at].is_gist }
-    frames.push(Frame { beat, played, lead_changes: changes, caption })
+    frames.push(Frame { beat, played, lead_changes: lead_changes(bout.beats[..played]) })
   }
 
   prove frames.map(frame => frame.beat) == beats
@@ -163,109 +152,4 @@ fn ending(final_state: State) -> List<Beat> {
   }
 
   beats + List.filled(closing_frames, pause(before))
-}
-
-const nothing_said: Str = "Nothing is said."
-const mouths_full: Str = "Both ladies have their mouths full."
-const both_answering: Str = "Both answer in full. Neither is listening."
-
-const lulls: List<Text> = [
-  nothing_said,
-  "The conversation lapses.",
-  "There is a companionable silence.",
-  mouths_full,
-]
-
-// A guest's gist may read just like another sentence, so the words alone can't tell them apart.
-data Talk { sentence: Text, is_gist: Bool = false }
-
-fn remark(sentence: Str) -> Talk { Talk { sentence } }
-
-fn gist(speaker: Contestant, topic: Topic) -> Talk {
-  Talk { sentence: small_talk.reply(speaker, topic).gist, is_gist: true }
-}
-
-fn talk_captions(bout: Bout, beats: [Beat]) -> List<Talk> {
-  var captions = List<Talk>(), caption = remark("The ladies take their ropes.")
-  var silent_beats = 0, lull_count = 0
-  for at, beat in beats {
-    is_silent = not beat.acts.north.is_talk() and not beat.acts.south.is_talk()
-    is_over = at >= opening_frames + bout.beats.size
-    silent_beats = if is_silent { silent_beats + 1 } else { 0 }
-    if talk_news(bout, beat.acts) is some(news) {
-      caption = news
-    } else if at == beats.size - closing_frames + 1 {
-      caption = remark("The ladies are thanked.")
-    } else if silent_beats == 3 and not is_over {
-      caption = remark(lulls[lull_count % lulls.size])
-      lull_count += 1
-    } else if (caption == remark(both_answering) and is_silent)
-        or (caption == remark(mouths_full) and is_over) {
-      caption = remark(nothing_said)
-    }
-
-    captions.push(caption)
-  }
-
-  captions
-}
-
-// The gist of an answer waits for its second line, which leaves time to read about the question.
-fn talk_news(bout: Bout, acts: Pair<Act>) -> Talk? {
-  north = bout.rivals.north
-  south = bout.rivals.south
-  match (acts.north, acts.south) {
-    (:ask(_), :ask(_)) => remark("Both ladies ask at once.")
-    (:ask(topic), _) => remark(inquiry(north.title(), topic, south.title()))
-    (_, :ask(topic)) => remark(inquiry(south.title(), topic, north.title()))
-    (:answer(line), :answer(_)) if line.index > 0 => remark(both_answering)
-    (:answer(line), _) if line.index > 0 => gist(north, line.topic)
-    (_, :answer(line)) if line.index > 0 => gist(south, line.topic)
-    else => none
-  }
-}
-
-fn inquiry(asker: Str, topic: Topic, rival: Str) -> Text {
-  match topic {
-    :weather => "{asker} consults {rival} about the weather."
-    :roof => "{asker} inquires about {rival}'s roof."
-    :mother => "{asker} asks after {rival}'s mother."
-  }
-}
-
-// What the ferry did on the last beat played, if it's worth a remark. Setting off always is.
-fn ferry_news(bout: Bout, played: Size, lead_changes: Int) -> Text? {
-  beat = bout.beats[played - 1]
-  from = beat.before.ferry.position
-  to = beat.after.ferry.position
-  if to.is_in_field() and not from.is_in_field() { return "The ferry has entered a field." }
-  if from.is_in_field() and not to.is_in_field() { return "The ferry has rejoined the canal." }
-  if played > 1 and to.side() == from.side() { return none }
-
-  bank = to.side() else return "The ferry is undecided."
-  leader = bout.rivals.on(bank).title()
-  if lead_changes == 0 { return "The ferry inclines toward {leader}." }
-  match lead_changes % 4 {
-    1 => "The ferry now favors {leader}."
-    2 => "The ferry has gone back to {leader}."
-    3 => "On reflection, the ferry prefers {leader}."
-    else => "{leader} has the ferry for the time being."
-  }
-}
-
-fn verdict(bout: Bout) -> Text {
-  match bout.outcome() {
-    :docked(bank) => {
-      margin = distance(bout.final_state().ferry.position.across.abs())
-      "The ferry has docked on {bout.rivals.on(bank).title()}'s side, by {margin}."
-    }
-    :dead_center => "The ferry has docked in the middle. It is a draw."
-    :in_field => "The ferry has arrived in a field. It is a draw."
-    :nightfall => "It is too dark to continue. It is a draw."
-  }
-}
-
-fn distance(centimeters: Int) -> Text {
-  if centimeters < 100 { return "{centimeters} cm" }
-  "{centimeters / 100}.{(centimeters % 100).zero_pad(2)} m"
 }
