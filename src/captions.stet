@@ -89,8 +89,8 @@ fn talk_news(bout: Bout, acts: Pair<Act>) -> Talk? {
   south = bout.rivals.south
   match (acts.north, acts.south) {
     (:ask(_), :ask(_)) => remark("Both ladies ask at once.")
-    (:ask(topic), _) => remark(inquiry(north.title(), topic, south.title()))
-    (_, :ask(topic)) => remark(inquiry(south.title(), topic, north.title()))
+    (:ask(topic), _) => remark(inquiry(north.name(), topic, south.name()))
+    (_, :ask(topic)) => remark(inquiry(south.name(), topic, north.name()))
     (:answer(line), :answer(_)) if line.index > 0 => remark(both_answering)
     (:answer(line), _) if line.index > 0 => gist(north, line.topic)
     (_, :answer(line)) if line.index > 0 => gist(south, line.topic)
@@ -116,7 +116,7 @@ fn ferry_news(bout: Bout, played: Size, lead_changes: Int) -> Text? {
   if played > 1 and to.side() == from.side() { return none }
 
   bank = to.side() else return "The ferry is undecided."
-  leader = bout.rivals.on(bank).title()
+  leader = bout.rivals.on(bank).name()
   if lead_changes == 0 { return "The ferry inclines toward {leader}." }
   match lead_changes % 4 {
     1 => "The ferry now favors {leader}."
@@ -130,7 +130,7 @@ fn verdict(bout: Bout) -> Text {
   match bout.outcome() {
     :docked(bank) => {
       margin = distance(bout.final_state().ferry.position.across.abs())
-      "The ferry has docked on {bout.rivals.on(bank).title()}'s side, by {margin}."
+      "The ferry has docked on {bout.rivals.on(bank).name()}'s side, by {margin}."
     }
     :dead_center => "The ferry has docked in the middle. It is a draw."
     :in_field => "The ferry has arrived in a field. It is a draw."

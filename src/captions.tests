@@ -31,7 +31,7 @@ test "a caption never says what isn't so" (canal: Canal, pairing: Pairing) {
     }
 
     for bank in Bank.all {
-      if rivals.north != rivals.south and said.contains(rivals.on(bank).title()) {
+      if rivals.north != rivals.south and said.contains(rivals.on(bank).name()) {
         expect position.side() == bank
       }
     }
@@ -84,7 +84,7 @@ test "a win is announced only at the end, by the ferry's distance from the cente
     "{(F64(centimeters) / 100.0).to_fixed(2)} m"
   }
 
-  announcement = "The ferry has docked on {rivals.on(bank).title()}'s side, by {margin}."
+  announcement = "The ferry has docked on {rivals.on(bank).name()}'s side, by {margin}."
   for at, frame in captioned(played) {
     expect (frame.ferry == announcement) == (at >= 2 + played.beats.size)
   }
@@ -102,8 +102,8 @@ test "the captions say who asked whom about what, and give the gist of her own a
     match (frame.beat.acts.on(bank), frame.beat.acts.on(bank.opposite())) {
       (:ask(_), :ask(_)) => expect said == "Both ladies ask at once."
       (:ask(topic), _) => {
-        expect said.starts_with(speaker.title()) and said.ends_with(" {topic}.")
-        expect said.contains(" {rival.title()}")
+        expect said.starts_with(speaker.name()) and said.ends_with(" {topic}.")
+        expect said.contains(" {rival.name()}")
       }
       (:answer(line), :answer(_)) if line.index > 0 => expect said.starts_with("Both answer")
       (:answer(line), _) if line.index > 0 => {
@@ -122,7 +122,7 @@ test "each change of lead in the canal is reported as it happens" (canal: Canal,
     beat = played.beats[frame.played - 1]
     (from, to) = (beat.before.ferry.position, beat.after.ferry.position)
     if from.side() == to.side() or from.is_in_field() or to.is_in_field() { continue }
-    subject = if to.side() is some(bank) { rivals.on(bank).title() } else { "undecided" }
+    subject = if to.side() is some(bank) { rivals.on(bank).name() } else { "undecided" }
     expect frame.ferry.contains(subject)
   }
 }
@@ -185,8 +185,8 @@ fn is_talk_true(played: Bout, shown: [Captioned], at: Size) -> Bool {
       (asker, rival) = (played.rivals.on(bank), played.rivals.on(bank.opposite()))
       topic = shown[at].beat.after.women.on(bank).asked.last() else return false
       if acts.on(bank) is :ask(_) or last_acts.on(bank) is :ask(_) {
-        said.starts_with(asker.title())
-          and said.contains(" {rival.title()}")
+        said.starts_with(asker.name())
+          and said.contains(" {rival.name()}")
           and said.ends_with(" {topic}.")
       } else {
         said == small_talk.reply(rival, topic).gist
@@ -212,7 +212,7 @@ fn is_news_true(played: Bout, shown: [Captioned], at: Size) -> Bool {
     "It is too dark to continue. It is a draw." => not has_arrived and at >= 2 + 72
     else => {
       bank = here.side() else return false
-      match said.replace(played.rivals.on(bank).title(), "LEADER").cut_text(", by ").0 {
+      match said.replace(played.rivals.on(bank).name(), "LEADER").cut_text(", by ").0 {
         "The ferry inclines toward LEADER." | "The ferry now favors LEADER." => true
         "On reflection, the ferry prefers LEADER." => true
         "LEADER has the ferry for the time being." => not has_arrived

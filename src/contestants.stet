@@ -41,26 +41,33 @@ pub const the_eight: List<Contestant> = [
   :yaa,
 ]
 
-fn Contestant.billing(self) -> (Literal, Str, Str) {
+// How a woman is announced: "Akosua, who never speaks".
+data Billing { id: Literal, name: Str, habit: Str }
+
+fn Contestant.billing(self) -> Billing {
   match self {
-    :akosua => ("akosua", "Akosua", "never speaks")
-    :comfort => ("comfort", "Comfort", "asks after your mother at the dock")
-    :bisi => ("bisi", "Bisi", "asks everything at once")
-    :ngozi => ("ngozi", "Ngozi", "returns every question")
-    :fatou => ("fatou", "Fatou", "does everything on schedule")
-    :zainab => ("zainab", "Zainab", "turns sociable when losing")
-    :philomena => ("philomena", "Philomena", "saves herself for later")
-    :yaa => ("yaa", "Yaa", "asks when the current is hers")
-    :guest(guest) => (guest.seat.id, guest.name, guest.habit)
+    :akosua => Billing { id: "akosua", name: "Akosua", habit: "never speaks" }
+    :comfort => Billing {
+      id: "comfort",
+      name: "Comfort",
+      habit: "asks after your mother at the dock",
+    }
+    :bisi => Billing { id: "bisi", name: "Bisi", habit: "asks everything at once" }
+    :ngozi => Billing { id: "ngozi", name: "Ngozi", habit: "returns every question" }
+    :fatou => Billing { id: "fatou", name: "Fatou", habit: "does everything on schedule" }
+    :zainab => Billing { id: "zainab", name: "Zainab", habit: "turns sociable when losing" }
+    :philomena => Billing { id: "philomena", name: "Philomena", habit: "saves herself for later" }
+    :yaa => Billing { id: "yaa", name: "Yaa", habit: "asks when the current is hers" }
+    :guest(guest) => Billing { id: guest.seat.id, name: guest.name, habit: guest.habit }
   }
 }
 
 // What the picture's markup calls her. A guest's name could be anything, so it has no part in this.
-pub fn Contestant.id(self) -> Literal { @billing().0 }
+pub fn Contestant.id(self) -> Literal { @billing().id }
 
-pub fn Contestant.title(self) -> Str { @billing().1 }
+pub fn Contestant.name(self) -> Str { @billing().name }
 
-pub fn Contestant.habit(self) -> Str { @billing().2 }
+pub fn Contestant.habit(self) -> Str { @billing().habit }
 
 // What a contestant can see. It's the same from either bank: a positive number is in her favor.
 pub data View { beat: Size, me: Woman, rival: Woman, to_dock: Int, lead: Int, cross_current: Int }
@@ -80,42 +87,46 @@ pub fn Contestant.wish(self, view: View) -> Wish {
   // A guest's name, seat and answers make no difference to her play.
   claim if self is :guest(guest) { result == tactics.wish(guest.rules, view) }
 
-  if self is :guest(guest) { return tactics.wish(guest.rules, view) }
-
-  question = @question(view)
-  if question is some(topic) { return :ask(topic) }
-  if @wants_rest(view) { :rest } else { :pull }
+  match self {
+    :akosua => view.pull_unless_tired(jaw: 7)
+    :comfort => view.ask_if(view.to_dock <= 1500, [:mother]) else view.pull_unless_tired()
+    :bisi => view.ask(shortest_first) else view.pull_unless_tired()
+    :ngozi => view.ask(view.rival.asked) else view.pull_unless_tired()
+    :fatou => view.ask_if(view.beat % 12 == 11, shortest_first) else rest_if(view.beat % 3 == 2)
+    :zainab => view.ask_if(view.lead < -120, shortest_first) else view.pull_unless_tired()
+    :philomena => {
+      is_late = view.to_dock <= 3000
+      view.ask_if(is_late, [:roof, :weather])
+        else rest_if(not is_late and view.me.jaw < fresh_jaw - 1)
+    }
+    :yaa => {
+      is_her_moment = view.to_dock < 6000 and view.cross_current > 40
+      view.ask_if(is_her_moment, longest_first) else view.pull_unless_tired()
+    }
+    :guest(guest) => tactics.wish(guest.rules, view)
+  }
 }
 
 const shortest_first: [Topic; 3] = [:weather, :roof, :mother]
 const longest_first: [Topic; 3] = [:mother, :roof, :weather]
 
-fn Contestant.question(self, view: View) -> Topic? {
-  match self {
-    :comfort if view.to_dock <= 1500 => view.first_allowed([:mother])
-    :bisi => view.first_allowed(shortest_first)
-    :ngozi => view.first_allowed(view.rival.asked)
-    :fatou if view.beat % 12 == 11 => view.first_allowed(shortest_first)
-    :zainab if view.lead < -120 => view.first_allowed(shortest_first)
-    :philomena if view.to_dock <= 3000 => view.first_allowed([:roof, :weather])
-    :yaa if view.to_dock < 6000 and view.cross_current > 40 => view.first_allowed(longest_first)
-    :akosua | :comfort | :fatou | :zainab | :philomena | :yaa | :guest(_) => none
-  }
+// The first of these questions that manners allow, if any.
+fn View.ask(self, topics: [Topic]) -> Wish? {
+  Wish.ask(try topics.first_where(topic => @me.may_ask(topic, @rival)))
 }
 
-fn Contestant.wants_rest(self, view: View) -> Bool {
-  is_final_haul = view.to_dock <= 900
-  match self {
-    :fatou => view.beat % 3 == 2
-    :philomena => view.to_dock > 3000 and view.me.jaw < fresh_jaw - 1
-    :akosua => view.me.jaw <= 7 and not is_final_haul
-    :comfort | :bisi | :ngozi | :zainab | :yaa => view.me.jaw <= 5 and not is_final_haul
-    :guest(_) => false
-  }
+fn View.ask_if(self, is_time: Bool, topics: [Topic]) -> Wish? {
+  if is_time { @ask(topics) } else { none }
 }
 
-fn View.first_allowed(self, topics: [Topic]) -> Topic? {
-  topics.first_where(topic => @me.may_ask(topic, @rival))
+// She rests once she's down to this `jaw`, except on the final haul.
+fn View.pull_unless_tired(self, jaw: Int = 5) -> Wish {
+  is_final_haul = @to_dock <= 900
+  rest_if(@me.jaw <= jaw and not is_final_haul)
+}
+
+fn rest_if(wants_rest: Bool) -> Wish {
+  if wants_rest { :rest } else { :pull }
 }
 
 // A guest with these lines always wishes what Comfort would:

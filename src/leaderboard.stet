@@ -62,7 +62,7 @@ fn row(standing: Standing, layout: Layout) -> Html {
   """
     <path d='M14 0H362' stroke='{ink}' stroke-width='2' stroke-dasharray='0 6'/>
     <g transform='translate({layout.size(42, 38)} {layout.size(54, 37)})'>{portrait(woman, layout.size(100, 68))}</g>
-    {name.set(lettering.name("{standing.place}. {woman.title()}"))}
+    {name.set(lettering.name("{standing.place}. {woman.name()}"))}
     {habit.set(lettering.own_words(woman.habit()))}
     <text x='360' y='{layout.size(31, 22)}' font-size='{layout.size(28, 24)}' text-anchor='end' fill='{red}'>{points}</text>
     <g transform='translate({left} {layout.size(64, 46)})'><rect y='{-layout.size(12, 6)}' width='{width}' height='{layout.size(25, 12)}' rx='3'

@@ -26,7 +26,7 @@ fn expect_rows(standings: [Standing]) {
     (woman, points) = (standing.contestant, standing.points())
     shown = row_shown(shapes, at, row_height)
     expect texts(find(shown, "standing", "text"), 0)
-      == ["{standing.place}. {woman.title()}", "{woman.habit()}", "{points}"]
+      == ["{standing.place}. {woman.name()}", "{woman.habit()}", "{points}"]
 
     // Her headwrap and her length of cloth are both her own.
     fills = shown.map(shape => shape.attribute("fill")).filter(fill => fill.starts_with("url("))

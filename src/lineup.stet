@@ -34,7 +34,7 @@ pub fn Lineup.enter(edit self, name: Str, habit: Str) {
   if not is_printable(name, 12) or name.has(' ') or name.has(',') { fail Refusal.bad_name }
 
   // An accented letter can be encoded in two ways, which nobody could tell apart in the standings.
-  if @entrants().any(woman => unicode.nfc(woman.title()) == unicode.nfc(name)) {
+  if @entrants().any(woman => unicode.nfc(woman.name()) == unicode.nfc(name)) {
     fail Refusal.name_taken
   }
 

@@ -18,7 +18,7 @@ pub fn Party.lineup(self) -> Lineup {
 fn entering(women: [(Str, Str)]) -> List<Text> {
   var lineup = Lineup()
   for (name, habit) in women { lineup.enter(name, habit) }
-  lineup.entrants()[8..].map(woman => "{woman.title()}/{woman.habit()}")
+  lineup.entrants()[8..].map(woman => "{woman.name()}/{woman.habit()}")
 }
 
 test "guests come after the eight, in order, each with her own rules and answers" (party: Party) {
@@ -48,7 +48,7 @@ test "any other name is refused" {
 }
 
 test "no two women have the same name, however it's encoded" {
-  expect entering([(each(the_eight).title(), "pulls")]) fails Refusal.name_taken
+  expect entering([(each(the_eight).name(), "pulls")]) fails Refusal.name_taken
   expect entering([("Adé", "pulls"), (each("Adé", "Ade\u{301}"), "rests")]) fails Refusal.name_taken
 }
 

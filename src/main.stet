@@ -77,8 +77,8 @@ fn read_guests(file: Path, picture: Path) -> Lineup {
 
 fn entrant_named(name: Str, lineup: Lineup) -> Contestant {
   entrants = lineup.entrants()
-  entrants.first_where(woman => woman.title() == name) else {
-    names = entrants.map(woman => woman.title()).join(", ")
+  entrants.first_where(woman => woman.name() == name) else {
+    names = entrants.map(woman => woman.name()).join(", ")
     fail WrongOption { problem: "nobody is called \"{name}\". The entrants are {names}" }
   }
 }

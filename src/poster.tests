@@ -66,7 +66,7 @@ test "following a woman changes the replay and its heading, and not the standing
   picture = svg(tournament, 388, woman)
   expect picture.contains(replay.draw(tournament.featured(woman), tournament.entrants, woman).xml())
   expect picture.contains(leaderboard.draw(tournament.standings()).xml())
-  expect picture.contains(">{woman.title()}&#39;s match with the most changes of lead<")
+  expect picture.contains(">{woman.name()}&#39;s match with the most changes of lead<")
   expect not picture.contains("The match with")
   expect svg(tournament, 388).contains(">The match with the most changes of lead<")
 }

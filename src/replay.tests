@@ -67,7 +67,7 @@ fn Screening.expect_dock(self) {
       }
     }
 
-    name = only(find(@shapes, "landscape", "text").filter(shape => shape.text == woman.title()))
+    name = only(find(@shapes, "landscape", "text").filter(shape => shape.text == woman.name()))
     expect half.covers(Place { ..name.origins[last], x: half.origins[last].x }, last)
   }
 }
@@ -270,7 +270,7 @@ fn Screening.expect_card(self, bank: Bank) {
   woman = @bout.rivals.on(bank)
   card = "{bank}-card"
   name = only(find(@shapes, card, "text").filter(shape => shape.is_in("name")))
-  expect name.text == woman.title()
+  expect name.text == woman.name()
   expect (name.origins[0].y - @posts()[0].y) * F64(bank.sign) > 0.0
   expect only(find(@shapes, card, "use")).attribute("href") == "#motif-{woman.id()}"
   expect only(find(@shapes, card, "circle")).attribute("fill") == cloth.dyes(woman).ground
@@ -486,7 +486,7 @@ fn Screening.expect_read_as_hers(self, bank: Bank, frame: Int, part: Str) {
   if @points_at(speech, bank, frame) and in_view.holds(@face(bank, frame)) {
     expect texts(shown, frame) == [part]
   } else {
-    expect texts(shown, frame) == [@bout.rivals.on(bank).title(), part]
+    expect texts(shown, frame) == [@bout.rivals.on(bank).name(), part]
     expect not @points_at(speech, bank.opposite(), frame)
   }
 

@@ -9,8 +9,8 @@ import ./tournament { Standing, Tournament }
 pub fn report(tournament: Tournament, followed: Contestant? = none) -> Text {
   featured = tournament.featured(followed)
   changes = lead_changes(featured.beats).with_noun("change", "changes")
-  north = featured.rivals.north.title()
-  south = featured.rivals.south.title()
+  north = featured.rivals.north.name()
+  south = featured.rivals.south.name()
   results: Text = if followed is some(woman) { "\n" + results_of(tournament, woman) } else { "" }
   standings_table(tournament.standings())
     + results
@@ -21,7 +21,7 @@ pub fn report(tournament: Tournament, followed: Contestant? = none) -> Text {
 fn results_of(tournament: Tournament, woman: Contestant) -> Text {
   var text = ""
   for each in tournament.results(woman) {
-    text.add("{woman.title()} against {each.rival.title()}: ")
+    text.add("{woman.name()} against {each.rival.name()}: ")
     text.add("north {each.north.verb}, south {each.south.verb}\n")
   }
 
@@ -51,7 +51,7 @@ fn standings_table(standings: [Standing]) -> Text {
   for row in standings {
     rows.push([
       "{row.place}",
-      "{row.contestant.title()}, who {row.contestant.habit()}",
+      "{row.contestant.name()}, who {row.contestant.habit()}",
       "{row.count(:won)}",
       "{row.count(:drawn)}",
       "{row.count(:lost)}",

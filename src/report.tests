@@ -36,7 +36,7 @@ test "each number in the table is under its own heading, in its own woman's row"
     woman = row.contestant
     (won, drawn, lost) = tally(tournament, woman)
     expect lines[1 + at].words().list().join(" ")
-      == "{row.place} {woman.title()}, who {woman.habit()} {won} {drawn} {lost} {2 * won + drawn}"
+      == "{row.place} {woman.name()}, who {woman.habit()} {won} {drawn} {lost} {2 * won + drawn}"
   }
 }
 
@@ -46,7 +46,7 @@ test "the commentary under the table is the featured match's" (canal: Canal) {
   printed = report(tournament)
   (heading, some(rest)) = (printed.cut_text("\n\n").1 else "").cut('\n') else panic("it has none")
   expect heading.starts_with(
-    "{featured.rivals.north.title()} (north bank) against {featured.rivals.south.title()} (south bank), with {lead_changes(featured.beats)} change"
+    "{featured.rivals.north.name()} (north bank) against {featured.rivals.south.name()} (south bank), with {lead_changes(featured.beats)} change"
   )
   expect rest == commentary(featured)
 }

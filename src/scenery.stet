@@ -70,7 +70,7 @@ fn slipway(bank: Bank, woman: Contestant) -> Html {
     <rect width='200' height='{edge}' fill='url(#cloth-{woman.id()})' stroke='{ink}' stroke-width='6'/>
     <g transform='translate(218 {edge / 2.0}) rotate(90)'>
     <rect x='{-edge / 2.0}' y='-18' width='{edge}' height='36' fill='{cream}' stroke='{ink}' stroke-width='6'/>
-    {sign.set(lettering.name(woman.title()))}</g></g>
+    {sign.set(lettering.name(woman.name()))}</g></g>
     """
 }
 

@@ -14,7 +14,7 @@ const caption_size = 36
 
 // A panel of 1148 by 142.
 pub fn caption_panel(bout: Bout, frames: [Frame], followed: Contestant?) -> Html {
-  whose: Text = if followed is some(woman) { "{woman.title()}'s" } else { "The" }
+  whose: Text = if followed is some(woman) { "{woman.name()}'s" } else { "The" }
   shown = captions.for_frames(bout, frames)
   talk = caption_row("talk", 78, shown.map(caption => talk_words(caption.talk)))
   ferry = caption_row("news", 121, shown.map(caption => lettering.sentence(caption.ferry)))
@@ -69,7 +69,7 @@ pub fn card(bout: Bout, bank: Bank, frames: [Frame]) -> Html {
     <rect width='232' height='{card_height}' rx='10' fill='{cream}' stroke='{ink}' stroke-width='4'/>
     <circle cx='26' cy='25' r='18' fill='{cloth.dyes(woman).ground}' stroke='{ink}' stroke-width='2'/>
     <use href='#motif-{woman.id()}' transform='translate(26 25) scale(.8)'/>
-    {name.set(lettering.name(woman.title()))}{questions}
+    {name.set(lettering.name(woman.name()))}{questions}
     <text x='11' y='64' font-size='15'>Jaw</text>
     <rect x='50' y='48' width='{fresh_jaw * 14 + 4}' height='20' rx='5' fill='{red}'/>{jaw}
     """

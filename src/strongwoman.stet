@@ -72,7 +72,7 @@ pub fn draw(bout: Bout, bank: Bank, frames: [Frame], post: [Point], panning: [Po
     // If a bubble at her side is in view, her face is too.
     speech = if is_her_own
         and not view.shows_throughout(panning, at, feet(bank), bubble.top, bubble.bottom) {
-      view.pinned(panning, feet(bank), bubble.draw_by_card(words, woman.title(), bank))
+      view.pinned(panning, feet(bank), bubble.draw_by_card(words, woman.name(), bank))
     } else {
       bubble.draw(words)
     }
