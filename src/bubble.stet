@@ -104,7 +104,7 @@ fn gaps(words: Str) -> List<Gap> {
   gaps
 }
 
-// Breaks a long line at the space that's nearest its middle.
+// Breaks a long question or part at the space that's nearest its middle.
 fn split_in_two(words: Str) -> List<Str> {
   if unicode.grapheme_count(words) <= 18 { return [words] }
 

@@ -3,14 +3,14 @@ import ./manners { Topic }
 import ./small_talk
 import ./viewer { find, only }
 
-test "a long line is broken at the space that's nearest its middle" {
+test "a long part is broken at the space that's nearest its middle" {
   expect typeset("She is well.") == (:large, ["She is well."])
   expect typeset("She asks after your mother.") == (:large, ["She asks after ", "your mother."])
   expect typeset("Nobody dared to vote for the goat.")
     == (:large, ["Nobody dared to ", "vote for the goat."])
 }
 
-test "a line is long by its characters, and not by its bytes" {
+test "a part is long by its characters, and not by its bytes" {
   expect typeset("Été à Aného, né là") == (:large, ["Été à Aného, né là"])
 }
 
@@ -30,9 +30,9 @@ test "a word that's too wide for a row is broken, and never between a letter and
   expect typeset(words).1.map(row => "{row}") == [10, 12, 12].map(count => letter.repeat(count))
 }
 
-test "the usual answers are all in large print" {
-  lines = small_talk.reply(each(the_twelve()), each(Topic.all)).lines
-  expect lines.all(line => typeset(line).0 == :large)
+test "the stock answers are all in large print" {
+  parts = small_talk.answer(each(the_twelve()), each(Topic.all)).parts
+  expect parts.all(part => typeset(part).0 == :large)
 }
 
 const narrow: List<Text> = [" ", "i", "e", "m", "A", "W", "<", "&", "'", "é", "o\u{323}\u{300}"]

@@ -44,7 +44,7 @@ const lulls: List<Text> = [
 fn remark(sentence: Str) -> Talk { Talk { sentence } }
 
 fn gist(speaker: Contestant, topic: Topic) -> Talk {
-  Talk { sentence: small_talk.reply(speaker, topic).gist, is_gist: true }
+  Talk { sentence: small_talk.answer(speaker, topic).gist, is_gist: true }
 }
 
 fn talk_captions(bout: Bout, frames: [Frame]) -> List<Talk> {
@@ -83,7 +83,7 @@ fn has_gone_stale(shown: Talk, is_silent: Bool, is_over: Bool) -> Bool {
   (shown == remark(both_answering) and is_silent) or (shown == remark(mouths_full) and is_over)
 }
 
-// The gist of an answer waits for its second line, which leaves time to read about the question.
+// The gist of an answer waits for its second part, which leaves time to read about the question.
 fn talk_news(bout: Bout, acts: Pair<Act>) -> Talk? {
   north = bout.rivals.north
   south = bout.rivals.south
@@ -91,9 +91,9 @@ fn talk_news(bout: Bout, acts: Pair<Act>) -> Talk? {
     (:ask(_), :ask(_)) => remark("Both ladies ask at once.")
     (:ask(topic), _) => remark(inquiry(north.name(), topic, south.name()))
     (_, :ask(topic)) => remark(inquiry(south.name(), topic, north.name()))
-    (:answer(line), :answer(_)) if line.index > 0 => remark(both_answering)
-    (:answer(line), _) if line.index > 0 => gist(north, line.topic)
-    (_, :answer(line)) if line.index > 0 => gist(south, line.topic)
+    (:answer(part), :answer(_)) if part.index > 0 => remark(both_answering)
+    (:answer(part), _) if part.index > 0 => gist(north, part.topic)
+    (_, :answer(part)) if part.index > 0 => gist(south, part.topic)
     else => none
   }
 }

@@ -105,9 +105,9 @@ test "the captions say who asked whom about what, and give the gist of her own a
         expect said.starts_with(speaker.name()) and said.ends_with(" {topic}.")
         expect said.contains(" {rival.name()}")
       }
-      (:answer(line), :answer(_)) if line.index > 0 => expect said.starts_with("Both answer")
-      (:answer(line), _) if line.index > 0 => {
-        expect said == small_talk.reply(speaker, line.topic).gist
+      (:answer(part), :answer(_)) if part.index > 0 => expect said.starts_with("Both answer")
+      (:answer(part), _) if part.index > 0 => {
+        expect said == small_talk.answer(speaker, part.topic).gist
       }
       else => {}
     }
@@ -131,7 +131,7 @@ test "nightfall is a draw, and no excuse for half an answer" {
   ending = copy captioned(cut_off_by_dusk())[2 + 72..]
   expect ending.all(frame => frame.ferry == "It is too dark to continue. It is a draw.")
   expect ending.filter_map(frame => small_talk.words(:yaa, frame.beat.acts.south))
-    == small_talk.reply(:yaa, :mother).lines
+    == small_talk.answer(:yaa, :mother).parts
 }
 
 expect [7, 99, 100, 305].map(distance) == ["7 cm", "99 cm", "1.00 m", "3.05 m"]
@@ -189,7 +189,7 @@ fn is_talk_true(played: Bout, shown: [Captioned], at: Size) -> Bool {
           and said.contains(" {rival.name()}")
           and said.ends_with(" {topic}.")
       } else {
-        said == small_talk.reply(rival, topic).gist
+        said == small_talk.answer(rival, topic).gist
       }
     })
   }

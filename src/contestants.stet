@@ -1,9 +1,9 @@
 // The eight strongwomen and their guests, each with one simple habit.
 import ./manners { Topic, Wish, Woman, fresh_jaw }
-import ./small_talk { Reply }
+import ./small_talk { Answer }
 import ./tactics { Condition, Rule }
 
-// A guest's place in the order of entry, which gives her a cloth, a face and her usual answers.
+// A guest's place in the order of entry, which gives her a cloth, a face and her stock answers.
 pub table Seat | id: Literal {
   first        | "first-guest"
   second       | "second-guest"
@@ -16,7 +16,7 @@ pub data Guest {
   name: Text,
   habit: Text,
   rules: List<Rule> = [],
-  answers: [Reply?; 3] = [none, none, none],  // those that her author wrote, by topic
+  answers: [Answer?; 3] = [none, none, none],  // those that her author wrote, by topic
 }
 
 pub type Contestant =

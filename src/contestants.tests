@@ -3,16 +3,16 @@
 const names: List<Text> = ["Adjoa", "Efua", "Nkechi", "Wanjiru"]
 
 // An answer of a guest's own, none of whose parts is in any other answer.
-pub fn written_for(seat: Seat, topic: Topic) -> Reply {
-  Reply {
+pub fn written_for(seat: Seat, topic: Topic) -> Answer {
+  Answer {
     gist: "The {seat} guest on the {topic}.",
-    lines: List.filled_by(topic.answer_beats, at => "Part {at + 1} of the {seat} {topic}."),
+    parts: List.filled_by(topic.answer_beats, at => "Part {at + 1} of the {seat} {topic}."),
   }
 }
 
 // She has her own answer on each of `topics`.
 pub fn guest(seat: Seat, rules: [Rule] = [], topics: [Topic] = []) -> Contestant {
-  var answers: [Reply?; 3] = [none, none, none]
+  var answers: [Answer?; 3] = [none, none, none]
   for topic in topics { answers[Int(topic)] = written_for(seat, topic) }
   :guest(Frozen.of(Guest { seat, name: names[Int(seat)], habit: "came {seat}", rules, answers }))
 }

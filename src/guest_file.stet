@@ -2,7 +2,7 @@
 import unicode
 import ./lineup { Lineup, Refusal }
 import ./manners { Topic, Wish }
-import ./small_talk { Reply }
+import ./small_talk { Answer }
 import ./tactics { Condition, Measure, Relation, Rule }
 
 // `number` counts every line, from 1.
@@ -44,7 +44,7 @@ fn read_answer(edit lineup: Lineup, rest: Str) {
   (word, some(said)) = rest.cut(':')
     else fail Mistake { problem: "expected a colon after the topic" }
   parts: List<Text> = said.split('|').map(part => part.trim())
-  lineup.add_answer(topic(word.trim()), Reply { gist: parts[0], lines: parts[1..] })
+  lineup.add_answer(topic(word.trim()), Answer { gist: parts[0], parts: parts[1..] })
 }
 
 fn topic(word: Str?) -> Topic {

@@ -26,10 +26,10 @@ test "any lineup reads back from the file that spells it out" (party: Party) {
   lines = lineup.guests.flat_map(guest => {
     var own = guest.rules.map(written)
     for topic in Topic.all {
-      reply = guest.answers[Int(topic)] else continue
+      answer = guest.answers[Int(topic)] else continue
       own.insert(
         Sim.below(own.size + 1),
-        "answer {topic}: {reply.gist} | {reply.lines.join(" | ")}",
+        "answer {topic}: {answer.gist} | {answer.parts.join(" | ")}",
       )
     }
 
@@ -63,7 +63,7 @@ test "the spaces around a part are ignored, and all else in it is kept" {
   )
 
   expect parse("guest A, who pulls\n{line}\n").guests[0].answers
-    == [none, Reply { gist: "It: left.", lines: ["#1  roof", "answer roof: x", "<&>"] }, none]
+    == [none, Answer { gist: "It: left.", parts: ["#1  roof", "answer roof: x", "<&>"] }, none]
 }
 
 test "a file may have no guests" {

@@ -6,7 +6,7 @@ import ./lineup { Lineup }
 import ./manners { Pair }
 import ./poster
 import ./replay
-import ./small_talk { Reply }
+import ./small_talk { Answer }
 import ./storyboard
 import ./tactics { Rule }
 import ./tournament { Standing, Tournament }
@@ -26,13 +26,13 @@ expect ["waits a bit", "waits  a bit", " waits"].map(words => spacing(words))
   == [none, "preserve", "preserve"]
 
 // The picture of a match between two guests, and of the standings. North asks a question, and south
-// answers it with `said` for the gist and for every line.
+// answers it with `said` for the gist and for every part.
 fn shapes_about(north: Str, south: Str, habit: Str, said: Str) -> List<Shape> {
   var lineup = Lineup()
   lineup.enter(north, habit)
   lineup.add_rule(Rule { wish: :ask(:mother) })
   lineup.enter(south, habit)
-  lineup.add_answer(:mother, Reply { gist: said, lines: [said, said, said, said] })
+  lineup.add_answer(:mother, Answer { gist: said, parts: [said, said, said, said] })
 
   entrants = lineup.entrants()
   played = bout.play(Canal.from_seed(388), Pair { north: entrants[8], south: entrants[9] })

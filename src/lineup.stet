@@ -2,7 +2,7 @@
 import unicode
 import ./contestants { Contestant, Guest, Seat, the_eight }
 import ./manners { Topic }
-import ./small_talk { Reply }
+import ./small_talk { Answer }
 import ./tactics { Rule }
 
 pub table Refusal | message: Str {
@@ -20,10 +20,10 @@ pub table Refusal | message: Str {
 pub type Lineup { pub readonly guests: List<Guest> = [] }
   claim @guests.size <= 4 and every at, guest in @guests { Int(guest.seat) == at }
 
-  // An answer has a line for each of its beats, and none left over.
+  // An answer has a part for each of its beats, and none left over.
   claim every guest in @guests {
     every topic: Topic {
-      if guest.answers[Int(topic)] is some(reply) { reply.lines.size == topic.answer_beats }
+      if guest.answers[Int(topic)] is some(answer) { answer.parts.size == topic.answer_beats }
     }
   }
 
@@ -55,7 +55,7 @@ pub fn Lineup.add_rule(edit self, take rule: Rule) {
 
 // So is the answer. It has to fill the beats that any woman's would, since a shorter one would
 // free her sooner, and the end of a longer one would go unsaid.
-pub fn Lineup.add_answer(edit self, topic: Topic, take reply: Reply) {
+pub fn Lineup.add_answer(edit self, topic: Topic, take answer: Answer) {
   spec before = old @guests
   claim if fails { identical(@guests, before) }
 
@@ -68,7 +68,7 @@ pub fn Lineup.add_answer(edit self, topic: Topic, take reply: Reply) {
       and before[last].answers[Int(topic)] is none
       and every each: Topic {
         @guests[last].answers[Int(each)]
-          == if each == topic { old reply } else { before[last].answers[Int(each)] }
+          == if each == topic { old answer } else { before[last].answers[Int(each)] }
       }
   }
 
@@ -76,12 +76,12 @@ pub fn Lineup.add_answer(edit self, topic: Topic, take reply: Reply) {
 
   edit guest = @guests[@guests.size - 1]
   if guest.answers[Int(topic)] is not none { fail Refusal.answered }
-  if not is_printable(reply.gist, 34) or not reply.lines.all(line => is_printable(line, 34)) {
+  if not is_printable(answer.gist, 34) or not answer.parts.all(part => is_printable(part, 34)) {
     fail Refusal.bad_part
   }
 
-  if reply.lines.size != topic.answer_beats { fail Refusal.wrong_length }
-  guest.answers[Int(topic)] = reply
+  if answer.parts.size != topic.answer_beats { fail Refusal.wrong_length }
+  guest.answers[Int(topic)] = answer
 }
 
 // Everyone, in order of entry.

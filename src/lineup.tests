@@ -1,10 +1,10 @@
-// Up to four guests, with any rules, and their own answers on any topics.
-pub data Party { habits: List<List<Rule>>, topics: [List<Topic>; 4] = [[], [], [], []] }
-  where habits.size <= 4
+// Up to four guests, each with any list of rules, and their own answers on any topics.
+pub data Party { rules: List<List<Rule>>, topics: [List<Topic>; 4] = [[], [], [], []] }
+  where rules.size <= 4
 
 pub fn Party.lineup(self) -> Lineup {
   var lineup = Lineup()
-  for at, rules in @habits {
+  for at, rules in @rules {
     lineup.enter(["Adjoa", "Efua", "Nkechi", "Wanjiru"][at], "came {Seat.all[at]}")
     for rule in rules { lineup.add_rule(rule) }
     for topic in Set.of(@topics[at]) {
@@ -23,8 +23,8 @@ fn entering(women: [(Str, Str)]) -> List<Text> {
 
 test "guests come after the eight, in order, each with her own rules and answers" (party: Party) {
   entrants = party.lineup().entrants()
-  expect entrants[..8] == the_eight and entrants.size == 8 + party.habits.size
-  for at, rules in party.habits {
+  expect entrants[..8] == the_eight and entrants.size == 8 + party.rules.size
+  for at, rules in party.rules {
     expect entrants[8 + at] == contestants.guest(Seat.all[at], rules, party.topics[at])
   }
 }
@@ -58,9 +58,9 @@ test "a habit is 1 to 34 printable characters" {
 }
 
 // Gives a guest an answer, whose first part is its gist.
-fn answering(topic: Topic, parts: [Text]) -> Reply? {
-  var lineup = Party { habits: [[]] }.lineup()
-  lineup.add_answer(topic, Reply { gist: parts[0], lines: parts[1..] })
+fn answering(topic: Topic, parts: [Text]) -> Answer? {
+  var lineup = Party { rules: [[]] }.lineup()
+  lineup.add_answer(topic, Answer { gist: parts[0], parts: parts[1..] })
   lineup.guests[0].answers[Int(topic)]
 }
 
@@ -68,7 +68,7 @@ test "an answer is a gist, and a part for each beat that any woman's takes" {
   (topic, beats) = each((Topic.weather, 2), (Topic.roof, 3), (Topic.mother, 4))
   parts: List<Text> = List.filled(1 + each(0..=6), "Well.")
   if parts.size == 1 + beats {
-    expect answering(topic, parts) == Reply { gist: "Well.", lines: parts[1..] }
+    expect answering(topic, parts) == Answer { gist: "Well.", parts: parts[1..] }
   } else {
     expect answering(topic, parts) fails Refusal.wrong_length
   }
@@ -78,7 +78,7 @@ test "each part of an answer, and its gist, is 1 to 34 printable characters" {
   var parts: List<Text> = ["A", "B", "C", "D"]
   at = each(0..4)
   parts[at] = each("x", "W".repeat(34), "o\u{323}\u{300}".repeat(34), "waits,  then <asks>")
-  expect answering(:roof, parts) == Reply { gist: parts[0], lines: parts[1..] }
+  expect answering(:roof, parts) == Answer { gist: parts[0], parts: parts[1..] }
 
   parts[at] = each("", "x".repeat(35), "a\tb", "a\u{0}", "\u{202e}a")
   expect answering(:roof, parts) fails Refusal.bad_part
@@ -86,8 +86,8 @@ test "each part of an answer, and its gist, is 1 to 34 printable characters" {
 
 test "an answer needs a guest who has none on its topic" {
   topic = each(Topic.all)
-  reply = contestants.written_for(:second, topic)
-  var nobody = Lineup(), answered = Party { habits: [[]], topics: [[topic], [], [], []] }.lineup()
-  expect nobody.add_answer(topic, reply) fails Refusal.no_speaker
-  expect answered.add_answer(topic, reply) fails Refusal.answered
+  answer = contestants.written_for(:second, topic)
+  var nobody = Lineup(), answered = Party { rules: [[]], topics: [[topic], [], [], []] }.lineup()
+  expect nobody.add_answer(topic, answer) fails Refusal.no_speaker
+  expect answered.add_answer(topic, answer) fails Refusal.answered
 }

@@ -224,7 +224,7 @@ test "an unknown name to follow is refused, with the list of entrants" with scen
 
 // A guest's own answers
 
-test "a guest's own gist takes the place of the usual one" with scenarios {
+test "a guest's own gist takes the place of the stock one" with scenarios {
   _ = follow_adjoa(adjoa(roof_answer), gists: [(20, "The roof has left.")])
 }
 
@@ -240,7 +240,7 @@ test "she says her parts in her bubble, on the beats after she's asked" with sce
   ]
 }
 
-test "an answer may stand among her rules, and her other answers are the usual ones"
+test "an answer may stand among her rules, and her other answers are the stock ones"
     with scenarios {
   mother = "  answer mother:Her mother is <mayor> & well: née.|She is well.|She stood for mayor.|Nobody dared to vote for the goat.|It was #1 in the polls.  "
   weather = "answer weather:   Her hat expects rain.   |  My hat says so.  |  It is a serious hat."

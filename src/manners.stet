@@ -14,20 +14,20 @@ const spent_jaw_strength = 4
 
 pub type Jaw = Int where 0 <= it <= fresh_jaw
 
-// One beat's worth of an answer. Lines count from 0.
-pub data Line { topic: Topic, index: Size }
+// One beat's worth of an answer. Parts count from 0.
+pub data Part { topic: Topic, index: Size }
 
 pub type Wish = pull | rest | ask(Topic)
 
 // A woman does just one of these on a beat.
-pub type Act = pull | rest | ask(Topic) | answer(Line)
+pub type Act = pull | rest | ask(Topic) | answer(Part)
 
 pub fn Act.is_talk(self) -> Bool { self is :ask(_) | :answer(_) }
 
 pub type Woman {
   pub readonly jaw: Jaw = fresh_jaw,
   pub readonly asked: List<Topic> = [],
-  pub readonly owes: Line? = none,  // the next line of the answer that she's giving
+  pub readonly owes: Part? = none,  // the next part of the answer that she's giving
 }
   // Nobody asks the same question twice.
   claim every topic in @asked { @asked.count(each => each == topic) == 1 }
@@ -49,7 +49,7 @@ pub fn Woman.strength(self, act: Act) -> Int {
 }
 
 fn Woman.act_on(self, wish: Wish, rival: Woman) -> Act {
-  if @owes is some(line) { return :answer(line) }
+  if @owes is some(part) { return :answer(part) }
   match wish {
     :pull => :pull
     :ask(topic) if @may_ask(topic, rival) => :ask(topic)
@@ -65,12 +65,12 @@ fn Woman.after(self, act: Act, rival_act: Act) -> Woman {
     :pull => woman.jaw = max(@jaw - 1, 0)
     :rest => woman.jaw = min(@jaw + rest_recovery, fresh_jaw)
     :ask(topic) => woman.asked.push(topic)
-    :answer(line) => if line.index + 1 < line.topic.answer_beats {
-      woman.owes = Line { ..line, index: line.index + 1 }
+    :answer(part) => if part.index + 1 < part.topic.answer_beats {
+      woman.owes = Part { ..part, index: part.index + 1 }
     }
   }
 
-  if rival_act is :ask(topic) { woman.owes = Line { topic, index: 0 } }
+  if rival_act is :ask(topic) { woman.owes = Part { topic, index: 0 } }
   woman
 }
 
@@ -89,16 +89,16 @@ pub data Turn { acts: Pair<Act>, women: Pair<Woman> }
 
 // Says that one woman kept her manners through a beat, on which her rival did `rival_act`.
 pub spec fn is_polite(before: Woman, act: Act, rival_act: Act, after: Woman) -> Bool {
-  // She says the line that she owes, and otherwise isn't answering.
-  says_her_line = if before.owes is some(line) {
-    act == :answer(line)
+  // She says the part that she owes, and otherwise isn't answering.
+  says_her_part = if before.owes is some(part) {
+    act == :answer(part)
   } else {
     act is not :answer(_)
   }
 
-  // She owes the next line until the answer is complete, or the first if she has just been asked.
-  owes_the_rest = if act is :answer(line) and line.index + 1 < line.topic.answer_beats {
-    after.owes is some(next) and next.topic == line.topic and next.index == line.index + 1
+  // She owes the next part until the answer is complete, or the first if she has just been asked.
+  owes_the_rest = if act is :answer(part) and part.index + 1 < part.topic.answer_beats {
+    after.owes is some(next) and next.topic == part.topic and next.index == part.index + 1
   } else if rival_act is :ask(topic) {
     after.owes is some(next) and next.topic == topic and next.index == 0
   } else {
@@ -112,7 +112,7 @@ pub spec fn is_polite(before: Woman, act: Act, rival_act: Act, after: Woman) -> 
     after.asked == before.asked
   }
 
-  says_her_line and owes_the_rest and never_interrupts and spends_her_question
+  says_her_part and owes_the_rest and never_interrupts and spends_her_question
 }
 
 // These two rules spell out their numbers, so that a slip in a constant can't change them too.

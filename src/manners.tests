@@ -10,7 +10,7 @@ fn acts_for(wishes: [(Wish, Wish)]) -> List<(Act, Act)> {
   acts
 }
 
-fn answer(topic: Topic, index: Size) -> Act { :answer(Line { topic, index }) }
+fn answer(topic: Topic, index: Size) -> Act { :answer(Part { topic, index }) }
 
 test "asking costs one beat, and answering costs the whole answer" {
   expect acts_for([(:ask(:weather), :pull), (:pull, :pull), (:pull, :pull), (:pull, :pull)]) == [

@@ -61,7 +61,7 @@ test "everything that the poster refers to is defined in it, once" (seed: Int, p
 }
 
 test "following a woman changes the replay and its heading, and not the standings" {
-  tournament = Tournament.play(Canal.from_seed(388), Party { habits: [[]] }.lineup())
+  tournament = Tournament.play(Canal.from_seed(388), Party { rules: [[]] }.lineup())
   woman = each(tournament.entrants)
   picture = svg(tournament, 388, woman)
   expect picture.contains(replay.draw(tournament.featured(woman), tournament.entrants, woman).xml())

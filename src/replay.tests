@@ -407,11 +407,11 @@ test "a guest's own answer stays in view, even when the view has followed the fe
   asked_on = each(10, 20, 30, 40)
   asked = [(asked_on, Topic.mother)]
   own = screen(Swing {}.bout(asked, Pair { north: [:mother], south: [:mother] }))
-  usual = screen(Swing {}.bout(asked))
+  stock = screen(Swing {}.bout(asked))
   for bank in Bank.all { own.expect_woman(bank) }
 
-  frames = List.filled_by(4, line => 2 + asked_on + 1 + line)
-  is_lost = frames.any(at => Bank.all.any(bank => not 0.0 < usual.bubble_top(bank, at) < 528.0))
+  frames = List.filled_by(4, part => 2 + asked_on + 1 + part)
+  is_lost = frames.any(at => Bank.all.any(bank => not 0.0 < stock.bubble_top(bank, at) < 528.0))
   expect is_lost == (asked_on > 10)
   for at in frames {
     [north, south] =
@@ -420,8 +420,8 @@ test "a guest's own answer stays in view, even when the view has followed the fe
 
     // It stays with her in any beat that begins and ends with room for it there.
     for bank in Bank.all {
-      if [at, at + 1].all(frame => 4.0 <= usual.feet(bank, frame).y - 140.0 <= 524.0) {
-        expect bubble_area(own.shapes, bank, at) == bubble_area(usual.shapes, bank, at)
+      if [at, at + 1].all(frame => 4.0 <= stock.feet(bank, frame).y - 140.0 <= 524.0) {
+        expect bubble_area(own.shapes, bank, at) == bubble_area(stock.shapes, bank, at)
       }
     }
   }
@@ -507,9 +507,9 @@ fn expect_talk_is_readable(played: Bout) {
 
       expect_uncovered(quarters, bank, at)
       for seen in quarters {
-        if act is :answer(line)
-            and small_talk.own_reply(played.rivals.on(bank), line.topic) is some(own) {
-          seen.expect_read_as_hers(bank, at, own.lines[line.index])
+        if act is :answer(part)
+            and small_talk.own_answer(played.rivals.on(bank), part.topic) is some(own) {
+          seen.expect_read_as_hers(bank, at, own.parts[part.index])
         } else {
           expect bubble_area(seen.shapes, bank, at) is some(speech)
             and seen.points_at(speech, bank, at)

@@ -31,7 +31,7 @@ test "each number in the table is under its own heading, in its own woman's row"
   printed = report(tournament)
   lines = printed.lines()
   expect lines[0].words().list() == ["Won", "Drawn", "Lost", "Points"]
-    and lines[9 + party.habits.size] == ""
+    and lines[9 + party.rules.size] == ""
   for at, row in tournament.standings() {
     woman = row.contestant
     (won, drawn, lost) = tally(tournament, woman)
@@ -83,10 +83,10 @@ fn commentary_on(lines: Str) -> Text {
   commentary(bout.play(Canal.from_seed(388), Pair { north: :bisi, south: guest }))
 }
 
-test "a gist is reported when the usual one is, even if it reads like the caption before or after" {
+test "a gist is reported when the stock one is, even if it reads like the caption before or after" {
   gist = each("She is fine.", "Bisi asks after Ama's mother.", "Nothing is said.")
-  usual = commentary_on("")
-  expect usual.count("Her mother is well.") == 1
+  stock = commentary_on("")
+  expect stock.count("Her mother is well.") == 1
   expect commentary_on("answer mother: {gist} | a | b | c | d")
-    == usual.replace("Her mother is well.", gist)
+    == stock.replace("Her mother is well.", gist)
 }

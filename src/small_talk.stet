@@ -2,14 +2,14 @@
 import ./contestants { Contestant }
 import ./manners { Act, Topic }
 
-// A reply has a line for each beat of the answer. The captions report only its gist.
-pub data Reply { gist: Text, lines: List<Text> }
+// An answer has a part for each of its beats. The captions report only its gist.
+pub data Answer { gist: Text, parts: List<Text> }
 
 // The words that go with an act, if it's talk.
 pub fn words(speaker: Contestant, act: Act) -> Text? {
   match act {
     :ask(topic) => question(topic)
-    :answer(line) => reply(speaker, line.topic).lines[line.index]
+    :answer(part) => answer(speaker, part.topic).parts[part.index]
     :pull | :rest => none
   }
 }
@@ -20,32 +20,32 @@ table question(topic: Topic) -> Text {
   :mother  => "And how is your mother?"
 }
 
-pub fn reply(speaker: Contestant, topic: Topic) -> Reply {
+pub fn answer(speaker: Contestant, topic: Topic) -> Answer {
   // The only written answer that a woman can give is her own, on that topic.
   claim result
     == if speaker is :guest(guest) and guest.answers[Int(topic)] is some(own) {
       own
     } else {
-      usual_reply(speaker, topic)
+      stock_answer(speaker, topic)
     }
 
-  own_reply(speaker, topic) else usual_reply(speaker, topic)
+  own_answer(speaker, topic) else stock_answer(speaker, topic)
 }
 
 // The answer that a guest's author wrote for her, if there is one.
-pub fn own_reply(speaker: Contestant, topic: Topic) -> Reply? {
+pub fn own_answer(speaker: Contestant, topic: Topic) -> Answer? {
   :guest(guest) = speaker else return none
   guest.answers[Int(topic)]
 }
 
-fn usual_reply(speaker: Contestant, topic: Topic) -> Reply {
-  (gist, lines) = match topic {
+fn stock_answer(speaker: Contestant, topic: Topic) -> Answer {
+  (gist, parts) = match topic {
     :weather => on_the_weather(speaker)
     :roof => on_her_roof(speaker)
     :mother => on_her_mother(speaker)
   }
 
-  Reply { gist, lines }
+  Answer { gist, parts }
 }
 
 // Akosua never speaks, but she has manners, so she answers in mime.

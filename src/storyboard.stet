@@ -56,14 +56,14 @@ pub fn frames(bout: Bout) -> List<Frame> {
   frames
 }
 
-// Says that if she asks on this beat, her rival says each line of the answer on those that follow.
+// Says that if she asks on this beat, her rival says each part of the answer on those that follow.
 spec fn gets_her_answer(beats: [Beat], at: Int, asker: Bank) -> Bool {
   beat = beats.get(at) else return true
   :ask(topic) = beat.acts.on(asker) else return true
   at + topic.answer_beats < beats.size and every index in 0..topic.answer_beats {
-    beats[at + 1 + index].acts.on(asker.opposite()) is :answer(line)
-      and line.topic == topic
-      and line.index == index
+    beats[at + 1 + index].acts.on(asker.opposite()) is :answer(part)
+      and part.topic == topic
+      and part.index == index
   }
 }
 
@@ -76,11 +76,11 @@ pub proof fn own_answer_is_said_in_full(bout: Bout, at: Size, asker: Bank, part:
       and shown[at].beat.acts.on(asker) is :ask(topic)
       and speaker is :guest(guest)
       and guest.answers[Int(topic)] is some(own)
-      and own.lines.size == topic.answer_beats
-      and part < own.lines.size {
+      and own.parts.size == topic.answer_beats
+      and part < own.parts.size {
     at + 1 + part < shown.size
       and small_talk.words(speaker, shown[at + 1 + part].beat.acts.on(asker.opposite()))
-        == own.lines[part]
+        == own.parts[part]
   }
 }
 

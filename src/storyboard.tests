@@ -29,7 +29,7 @@ test "every answer is heard in full, even after the ferry has docked" (
   })
 
   asked = played.final_state().women.on(bank.opposite()).asked
-  expect heard == asked.flat_map(topic => small_talk.reply(rivals.on(bank), topic).lines)
+  expect heard == asked.flat_map(topic => small_talk.answer(rivals.on(bank), topic).parts)
 }
 
 test "waiting for an answer after the match doesn't give a woman a jaw that she never had" {

@@ -67,7 +67,7 @@ pub fn draw(bout: Bout, bank: Bank, frames: [Frame], post: [Point], panning: [Po
   for at, frame in frames {
     act = frame.beat.acts.on(bank)
     words = small_talk.words(woman, act) else continue
-    is_her_own = act is :answer(line) and small_talk.own_reply(woman, line.topic) is not none
+    is_her_own = act is :answer(part) and small_talk.own_answer(woman, part.topic) is not none
 
     // If a bubble at her side is in view, her face is too.
     speech = if is_her_own

@@ -20,7 +20,7 @@ pub table Relation | symbol: Str {
 
 pub data Condition { measure: Measure, relation: Relation, number: Int }
 
-// One line of a guest's habit.
+// A guest's rule, which takes one line of the guests' file.
 pub data Rule { wish: Wish, conditions: List<Condition> = [] }
 
 // She follows the first rule that applies, and pulls if none does.
@@ -87,7 +87,7 @@ fn Measure.value_in(self, view: View) -> Int {
     :beat => view.beat
     :jaw => view.me.jaw
     :rival_jaw => view.rival.jaw
-    :owed => if view.rival.owes is some(line) { line.topic.answer_beats - line.index } else { 0 }
+    :owed => if view.rival.owes is some(part) { part.topic.answer_beats - part.index } else { 0 }
     :to_go => view.to_dock
     :lead => view.lead
     :current => view.cross_current

@@ -36,7 +36,7 @@ fn model_lead_changes(played: Bout) -> Int {
 test "the standings add up the matches, in order of points" (canal: Canal, party: Party) {
   tournament = Tournament.play(canal, party.lineup())
   rows = tournament.standings()
-  women = 8 + party.habits.size
+  women = 8 + party.rules.size
   expect Set.of(rows.map(row => row.contestant.id())).size == women and rows.size == women
   for i, row in rows {
     expect row.verdicts.size == 2 * (women - 1)
@@ -64,11 +64,9 @@ test "entering a guest changes no match between two others, nor their order" (
   canal: Canal,
   party: Party,
 ) {
-  if party.habits.is_empty() { return }
-  before = Tournament.play(
-    canal,
-    Party { ..party, habits: party.habits[..party.habits.size - 1] }.lineup(),
-  )
+  if party.rules.is_empty() { return }
+  before =
+    Tournament.play(canal, Party { ..party, rules: party.rules[..party.rules.size - 1] }.lineup())
   after = Tournament.play(canal, party.lineup())
   newcomer = after.entrants[after.entrants.size - 1]
   expect after.bouts.filter(played => Bank.all.all(bank => played.rivals.on(bank) != newcomer))

@@ -101,7 +101,7 @@ def watch_woman(root, bank, frames):
 def check_manners(asker, rival):
     questions = [(at, words[0]) for at, (pose, words) in enumerate(asker) if pose == "asking"]
     assert len({question for _, question in questions}) == len(questions), "a question is repeated"
-    owed = [at + 1 + line for at, question in questions for line in range(ANSWER_BEATS[question])]
+    owed = [at + 1 + part for at, question in questions for part in range(ANSWER_BEATS[question])]
     assert owed == [at for at, (pose, _) in enumerate(rival) if pose == "answering"]
 
 
