@@ -19,9 +19,19 @@ echo 'guest Adjoa, who has thought of everything' > short.txt
 cmp short long
 cmp ferry.svg again.svg
 
+# Checks that each line of output that README.md shows under a heading is a line of this file.
+readme="$(dirname "$0")/../README.md"
+is_as_shown() {
+  sed -n "/^## $1\$/,/^## /s/^    //p" "$readme" | grep -vE '^(stet |tmp/main| *\.\.\.$)' > shown
+  ! grep -vxFf "$2" shown && [ -s shown ]
+}
+
+is_as_shown 'Run a tournament' first
+
 # The guest in README.md runs as written, and does as well as it says.
-sed -n '/^```$/,/^```$/p' "$(dirname "$0")/../README.md" | grep -v '^```$' > guests.txt
+sed -n '/^```$/,/^```$/p' "$readme" | grep -v '^```$' > guests.txt
 "$PROGRAM" --guests guests.txt --follow Adjoa > followed
+is_as_shown 'Enter strongwomen of your own' followed
 grep -q '^2  Adjoa, who waits for a fresh rival ' followed
 grep -qxF 'Adjoa against Fatou: north drew, south won' followed
 grep -qxF '  20  The roof has left.' followed
